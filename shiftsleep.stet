@@ -1,0 +1,1 @@
+// Steps an imagined worker's sleep pressure and body clock through a roster.
