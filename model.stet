@@ -1,0 +1,38 @@
+// The expert's settings for the sleep model.
+
+import ./calendar { Minutes }
+
+// A point on the scale of sleep pressure, where 0 is none and 1 is the most that can build up.
+pub type Level = F64 where 0.0 <= it <= 1.0
+
+// A time constant, in which a quantity goes 63% of the way to its limit.
+pub type Hours = F64 where it > 0.0 and it.is_finite()
+
+// A number of minutes that's less than a day. As a time of day, it counts from midnight.
+pub type DayMinutes = Int where 0 <= it < 1440
+
+pub type Percent = Int where 0 <= it <= 100
+
+// Sleepiness is sleep pressure plus the body's daily rhythm. With the defaults, a worker with no
+// commitments sleeps from about 23:00 to 07:10.
+pub data Settings {
+  // How much the rhythm adds to sleepiness at the low point, and takes away 12 hours later.
+  rhythm_strength: Level = 0.12,
+  // The time on the body clock at which the rhythm makes the worker sleepiest.
+  low_point: DayMinutes = 240,
+  // The middle of an undisturbed sleep, on the wall clock. Sleep at other times pulls the body
+  // clock.
+  usual_mid_sleep: DayMinutes = 187,
+  // How much of a lasting change in the time of sleep the body clock follows in the end. Daylight
+  // and other people hold back the rest.
+  adaptation_percent: Percent = 50,
+  // A sleep of this length counts for as much as all those before it, in pulling the body clock.
+  sleep_memory: Minutes = 480,
+  // The most that the body clock can move later in 24 hours.
+  max_delay_per_day: DayMinutes = 90,
+  // The most that it can move earlier.
+  max_advance_per_day: DayMinutes = 60,
+}
+
+// Returns illustrative settings, for an expert to change.
+export fn default_settings() -> Settings { Settings {} }
