@@ -2,8 +2,9 @@
 // that the worker has lately slept.
 
 import math { tau }
+import zone
+import ./calendar { RunMinute }
 import ./model { Settings }
-import ./roster { RunMinute }
 
 // A tick is a 1,440th of a minute, so a rate in minutes a day is the same number in ticks a minute.
 const ticks_per_minute = 1440
@@ -19,7 +20,9 @@ fn angle(ticks: Int) -> Angle {
 }
 
 // Converts a time zone's offset from UTC.
-pub fn offset_from_seconds(seconds: i32) -> Angle { angle(Int(seconds) * ticks_per_second) }
+pub fn offset_from_seconds(seconds: zone.OffsetSeconds) -> Angle {
+  angle(seconds * ticks_per_second)
+}
 
 pub type BodyClock {
   pub readonly offset: Angle,  // How far it's ahead of UTC.

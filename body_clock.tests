@@ -1,6 +1,6 @@
 const defaults = Settings {}
 
-fn hours_ahead(hours: i32) -> Angle { offset_from_seconds(hours * 3600) }
+fn hours_ahead(hours: Int) -> Angle { offset_from_seconds(hours * 3600) }
 
 fn BodyClock.pass_day(edit self, wall: Angle, settings: Settings = defaults) {
   for _ in 0..1440 { @drift(wall, settings) }
@@ -49,7 +49,7 @@ test "an expert can have it adapt fully or not at all" {
 
 test "a nap pulls it less than a full sleep" {
   var clock = BodyClock(0, defaults)
-  clock.note_sleep(187 + 500 - 10, 187 + 500 + 10, defaults)
+  clock.note_sleep(186 + 500 - 10, 186 + 500 + 10, defaults)
   clock.pass_day(0)
   expect clock.lag(0) == 10.0
 }

@@ -11,6 +11,9 @@ const minutes_in_calendar = 5_258_439_360  // From the first Minute to the last.
 // range is the years 1 to 9998, so that the local date has four digits in every zone.
 pub type Minute = Int where -1_035_593_280 <= it <= 4_222_846_080
 
+// A minute of the calendar, or of a lead-in that begins before it.
+pub type RunMinute = Int where -7_000_000_000 <= it <= 7_000_000_000
+
 // A length of time, in minutes that really pass, whatever the clocks do.
 pub type Minutes = Int where 0 <= it <= minutes_in_calendar
 
@@ -78,4 +81,9 @@ export fn TimeZone.to_wall_time(self, minute: Minute) -> WallTime {
       :unique(_) | :skipped(..) => :only
     },
   }
+}
+
+// Returns how many seconds the clocks are ahead of UTC at `minute`.
+pub fn TimeZone.offset_at(self, minute: RunMinute) -> zone.OffsetSeconds {
+  @rules.offset_at(Moment.from_seconds(minute * 60)).seconds
 }

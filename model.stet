@@ -16,13 +16,31 @@ pub type Percent = Int where 0 <= it <= 100
 // Sleepiness is sleep pressure plus the body's daily rhythm. With the defaults, a worker with no
 // commitments sleeps from about 23:00 to 07:10.
 pub data Settings {
+  // Sleep pressure in the first minute of a run, which the worker comes to awake.
+  starting_pressure: Level = 0.3,
+  // How slowly pressure rises toward 1 while awake.
+  pressure_rise: Hours = 18.2,
+  // How slowly it falls toward 0 while asleep.
+  pressure_fall: Hours = 4.2,
+  // A worker who is free falls asleep when sleepiness is at least this.
+  fall_asleep_at: Level = 0.65,
+  // They wake by themselves when it's down to this.
+  wake_at: Level = 0.17,
+  // If a commitment woke them, this much is enough to go back to sleep.
+  resume_at: Level = 0.3,
+  // For how long after they were woken `resume_at` applies.
+  resume_within: Minutes = 240,
+  // The most that grogginess takes off alertness, just after waking.
+  grogginess: Level = 0.4,
+  // How slowly grogginess builds up during sleep, and fades afterward.
+  grogginess_fade: Hours = 0.5,
   // How much the rhythm adds to sleepiness at the low point, and takes away 12 hours later.
   rhythm_strength: Level = 0.12,
   // The time on the body clock at which the rhythm makes the worker sleepiest.
   low_point: DayMinutes = 240,
   // The middle of an undisturbed sleep, on the wall clock. Sleep at other times pulls the body
   // clock.
-  usual_mid_sleep: DayMinutes = 187,
+  usual_mid_sleep: DayMinutes = 186,
   // How much of a lasting change in the time of sleep the body clock follows in the end. Daylight
   // and other people hold back the rest.
   adaptation_percent: Percent = 50,
@@ -33,6 +51,8 @@ pub data Settings {
   // The most that it can move earlier.
   max_advance_per_day: DayMinutes = 60,
 }
+  where wake_at < resume_at <= fall_asleep_at,
+    "the thresholds need wake_at < resume_at <= fall_asleep_at"
 
 // Returns illustrative settings, for an expert to change.
 export fn default_settings() -> Settings { Settings {} }

@@ -1,6 +1,6 @@
 // Decides what the worker has to be doing in each minute, before any question of sleep.
 
-import ./calendar { Minute, Minutes }
+import ./calendar { Minute, Minutes, RunMinute }
 
 // What a minute is spent on. Where commitments overlap, the one that's later in this list wins.
 pub type Activity =
@@ -54,9 +54,6 @@ pub fn Commitment.demand(self, minute: Int) -> Activity {
     :travel => :travel
   }
 }
-
-// A minute of the calendar, or of a lead-in that begins before it.
-pub type RunMinute = Int where -7_000_000_000 <= it <= 7_000_000_000
 
 // Returns the most pressing demand on each minute from `start` up to but not including `end`.
 pub fn plan(commitments: [Commitment], start: RunMinute, end: RunMinute) -> List<Activity> {

@@ -4,4 +4,4 @@ must only panic explicitly
 
 import ./calendar
 import ./roster
-import ./body_clock
+import ./worker

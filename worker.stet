@@ -1,0 +1,152 @@
+// Lives through a plan a minute at a time, and decides which of its free minutes are slept.
+
+import ./body_clock { Angle, BodyClock, offset_from_seconds }
+import ./calendar { RunMinute, TimeZone }
+import ./model { Hours, Settings }
+import ./roster { Activity }
+
+// One minute, with the model's readings as it begins.
+pub data Sample {
+  activity: Activity,
+  pressure: F64,    // From 0 to 1.
+  sleepiness: F64,  // Pressure plus the daily rhythm.
+  // 1 less sleepiness and grogginess. During sleep, what it would be on being woken.
+  alertness: F64,
+  body_clock_lag: F64,  // In minutes behind the wall clock.
+}
+
+// `asleep` holds the sleep's first minute, and `woken` the minute at which a commitment ended it.
+type State = awake | asleep(RunMinute) | woken(RunMinute)
+
+type Worker { state: State, pressure: F64, grogginess: F64, clock: BodyClock }
+
+// Returns a sample for each minute of `planned`, which begins at `start`.
+pub fn live(
+  planned: [Activity],
+  start: RunMinute,
+  zone: TimeZone,
+  settings: Settings,
+) -> List<Sample> {
+  require start + planned.size <= 7_000_000_000
+
+  claim result.size == planned.size
+  claim every at in 0..result.size { keeps_to(planned[at], result[at].activity) }
+  claim every at in 1..result.size { sleeps_when_sleepy(result, at, settings) }
+
+  clock = BodyClock(offset_from_seconds(zone.offset_at(start)), settings)
+  var worker = Worker {
+    state: :awake,
+    pressure: settings.starting_pressure,
+    grogginess: 0.0,
+    clock,
+  }
+
+  var samples = List<Sample>()
+  samples.reserve(planned.size)
+  for done, demand in planned {
+    invariant samples.size == done
+    invariant every at in 0..done { keeps_to(planned[at], samples[at].activity) }
+    invariant every at in 1..done { sleeps_when_sleepy(samples, at, settings) }
+    invariant (worker.state is :asleep(_)) == (done > 0 and samples[done - 1].activity == :asleep)
+    invariant if worker.state is :asleep(since) { since < start + done }
+    invariant if worker.state is :woken(minute) {
+      is_woken_at(samples, minute - start) and minute < start + done
+    }
+
+    minute = start + done
+    samples.push(worker.step(minute, demand, offset_from_seconds(zone.offset_at(minute)), settings))
+  }
+
+  samples
+}
+
+// Only a free minute can be slept, and nothing else about the plan changes.
+pub spec fn keeps_to(demand: Activity, activity: Activity) -> Bool {
+  if demand.is_rest() { activity.is_rest() } else { activity == demand }
+}
+
+// Whether a commitment cut a sleep short at this position.
+pub spec fn is_woken_at(samples: [Sample], at: Int) -> Bool {
+  1 <= at < samples.size
+    and samples[at - 1].activity == :asleep
+    and not samples[at].activity.is_rest()
+}
+
+// The rule for the start and the end of sleep. Near the start of `samples`, the waking that allows
+// the lower threshold may have come before them.
+pub spec fn sleeps_when_sleepy(samples: [Sample], at: Int, settings: Settings) -> Bool {
+  if not 1 <= at < samples.size { return false }
+
+  now = samples[at]
+  if not now.activity.is_rest() { return true }
+  if samples[at - 1].activity == :asleep {
+    return (now.activity == :asleep) == (now.sleepiness > settings.wake_at)
+  }
+
+  if now.sleepiness >= settings.fall_asleep_at { return now.activity == :asleep }
+
+  now.activity != :asleep
+    or (now.sleepiness >= settings.resume_at
+      and (at <= settings.resume_within
+        or any woken in at - settings.resume_within..at { is_woken_at(samples, woken) }))
+}
+
+// Lives through one minute, in which the wall clock is `wall` ahead of UTC.
+fn Worker.step(
+  edit self,
+  minute: RunMinute,
+  demand: Activity,
+  wall: Angle,
+  settings: Settings,
+) -> Sample {
+  require if @state is :asleep(since) { since < minute }
+
+  claim body_clock.is_gradual(old @clock.offset, @clock.offset, settings)
+
+  sleepiness = @pressure + @clock.rhythm(minute, settings)
+  next = next_state(@state, minute, demand.is_rest(), sleepiness, settings)
+  is_asleep = next is :asleep(_)
+  sample = Sample {
+    activity: if is_asleep { :asleep } else if demand.is_rest() { :free } else { demand },
+    pressure: @pressure,
+    sleepiness,
+    alertness: 1.0 - sleepiness - @grogginess,
+    body_clock_lag: @clock.lag(wall),
+  }
+
+  if is_asleep {
+    @pressure = approach(@pressure, 0.0, settings.pressure_fall)
+    @grogginess = approach(@grogginess, settings.grogginess, settings.grogginess_fade)
+  } else {
+    @pressure = approach(@pressure, 1.0, settings.pressure_rise)
+    @grogginess = approach(@grogginess, 0.0, settings.grogginess_fade)
+    if @state is :asleep(since) { @clock.note_sleep(since, minute, settings) }
+  }
+
+  @clock.drift(wall, settings)
+  @state = next
+  sample
+}
+
+fn next_state(
+  state: State,
+  minute: RunMinute,
+  is_free: Bool,
+  sleepiness: F64,
+  settings: Settings,
+) -> State {
+  if state is :asleep(_) {
+    if not is_free { return :woken(minute) }
+    return if sleepiness > settings.wake_at { state } else { :awake }
+  }
+
+  can_resume = state is :woken(woken_at) and minute - woken_at <= settings.resume_within
+  is_sleepy =
+    sleepiness >= settings.fall_asleep_at or (can_resume and sleepiness >= settings.resume_at)
+  if is_free and is_sleepy { :asleep(minute) } else { state }
+}
+
+// Returns where a value is after a minute's exponential approach to `limit`.
+fn approach(value: F64, limit: F64, time_constant: Hours) -> F64 {
+  limit + (value - limit) * (-1.0 / (60.0 * time_constant)).exp()
+}

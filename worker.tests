@@ -1,0 +1,104 @@
+import ./roster { Commitment, plan }
+
+const defaults = Settings {}
+const day = 1440
+
+// Minute 0 is a midnight that follows four free weeks, in a place whose clocks never change.
+fn lived(commitments: [Commitment], days: Int, settings: Settings = defaults) -> List<Sample> {
+  samples = live(plan(commitments, -28 * day, days * day), -28 * day, TimeZone("UTC"), settings)
+  copy samples[28 * day..]
+}
+
+fn clock_time(minute: Int) -> Text {
+  "{(minute / 60 % 24).zero_pad(2)}:{(minute % 60).zero_pad(2)}"
+}
+
+// Lists the sleeps, as in "00:00-07:10 23:01-00:00".
+fn sleeps(samples: [Sample]) -> Text {
+  var found = List<Text>(), at = 0
+  for run in samples.chunks_by(sample => sample.activity) {
+    if run[0].activity == :asleep { found.push("{clock_time(at)}-{clock_time(at + run.size)}") }
+    at += run.size
+  }
+
+  found.join(" ")
+}
+
+fn call(start: Int, length: Int) -> Commitment {
+  Commitment { kind: :call_out, start, end: start + length }
+}
+
+test "with no commitments the worker sleeps an ordinary night, however tired they began" {
+  // Sleep begins and ends on whole minutes, so there's more than one routine to settle into.
+  (starting_pressure, routine) = each(
+    (0.0, "00:00-07:10 23:01-07:10 23:01-00:00"),
+    (0.3, "00:00-07:10 23:01-07:10 23:01-00:00"),
+    (1.0, "00:00-07:12 23:03-07:12 23:03-00:00"),
+  )
+
+  samples = lived([], 2, Settings { starting_pressure })
+  expect sleeps(samples) == routine
+  expect samples.all(sample => sample.body_clock_lag.abs() < 1.0)
+}
+
+test "pressure follows its two exponential curves" {
+  samples = lived([], 1)
+  expect samples[252].pressure.is_near(samples[0].pressure / 1.0.exp(), 1e-9)
+  expect (1.0 - samples[480 + 546].pressure).is_near(
+    (1.0 - samples[480].pressure) / 0.5.exp(),
+    1e-9,
+  )
+}
+
+test "after a short call in the night the worker goes back to sleep" {
+  expect sleeps(lived([call(120, 30)], 1)) == "00:00-02:00 02:30-07:25 23:07-00:00"
+}
+
+test "after a call near morning they aren't sleepy enough, and stay up" {
+  expect sleeps(lived([call(360, 10)], 1)) == "00:00-06:00 22:15-00:00"
+}
+
+test "the lower threshold lasts exactly as long as it's set to" {
+  expect lived([call(120, 240)], 1)[360].activity == :asleep
+  expect lived([call(120, 241)], 1)[361].activity == :free
+  expect lived([call(120, 1)], 1, Settings { resume_within: 0 })[121].activity == :free
+}
+
+test "a call during the evening doesn't lower the threshold" {
+  expect sleeps(lived([call(20 * 60, 10)], 1)) == sleeps(lived([], 1))
+}
+
+test "a call isn't foreseen" {
+  expect lived([call(120, 30)], 1)[..120] == lived([], 1)[..120]
+}
+
+test "sleep after a night shift is short, since the body clock says that it's day" {
+  night = Commitment { kind: :shift, start: 22 * 60, end: day + 7 * 60, wind_down: 60 }
+  expect sleeps(lived([night], 3)) == "00:00-07:10 08:00-12:44 00:18-08:22"
+}
+
+test "an exhausted worker stays awake through a commitment of any length" {
+  samples = lived([Commitment { kind: :duty, start: 0, end: 5 * day }], 6)
+  expect samples[..5 * day].all(sample => sample.activity == :duty and sample.pressure < 1.0)
+  expect samples[5 * day].activity == :asleep
+}
+
+test "grogginess lowers alertness on waking, and fades" {
+  samples = lived([call(180, 120)], 1)
+  grogginess = samples.map(sample => 1.0 - sample.sleepiness - sample.alertness)
+  expect grogginess[180].is_near(0.4, 0.001)
+  expect grogginess[210].is_near(0.4 / 1.0.exp(), 0.001)
+  expect grogginess[22 * 60].is_near(0.0, 0.001)
+}
+
+test "a week of nights delays the body clock, and days off bring it back" {
+  nights = List.filled_by(7, n => Commitment {
+    kind: :shift,
+    start: n * day + 22 * 60,
+    end: n * day + 31 * 60,
+  })
+
+  samples = lived(nights, 21)
+  expect samples[8 * day].body_clock_lag.round() == 202.0
+  expect samples[20 * day].body_clock_lag.abs() < 10.0
+}
