@@ -16,7 +16,10 @@ pub type Percent = Int where 0 <= it <= 100
 // Sleepiness is sleep pressure plus the body's daily rhythm. With the defaults, a worker with no
 // commitments sleeps from about 23:00 to 07:10.
 pub data Settings {
-  // Sleep pressure in the first minute of a run, which the worker comes to awake.
+  // How long the model runs before the report starts, so that it has settled into a routine.
+  // Commitments in that time count as usual.
+  lead_in: Minutes = 28 * 1440,
+  // Sleep pressure at the start of the lead-in, which the worker comes to awake.
   starting_pressure: Level = 0.3,
   // How slowly pressure rises toward 1 while awake.
   pressure_rise: Hours = 18.2,
