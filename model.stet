@@ -37,6 +37,8 @@ pub data Settings {
   grogginess: Level = 0.4,
   // How slowly grogginess builds up during sleep, and fades afterward.
   grogginess_fade: Hours = 0.5,
+  // A waking minute has low alertness if its alertness is under this.
+  low_alertness_below: Level = 0.3,
   // How much the rhythm adds to sleepiness at the low point, and takes away 12 hours later.
   rhythm_strength: Level = 0.12,
   // The time on the body clock at which the rhythm makes the worker sleepiest.

@@ -43,3 +43,82 @@ pub spec fn is_timeline_of(spans: [Span], samples: [Sample], start: Int) -> Bool
         }
     }
 }
+
+// How many minutes went to each activity.
+pub data Totals {
+  asleep: Int,
+  free: Int,
+  winding_down: Int,
+  getting_ready: Int,
+  duty: Int,
+  travel: Int,
+  work: Int,
+  call_out: Int,
+}
+
+pub fn totals(samples: [Sample]) -> Totals {
+  Totals {
+    asleep: minutes_of(samples, :asleep),
+    free: minutes_of(samples, :free),
+    winding_down: minutes_of(samples, :winding_down),
+    getting_ready: minutes_of(samples, :getting_ready),
+    duty: minutes_of(samples, :duty),
+    travel: minutes_of(samples, :travel),
+    work: minutes_of(samples, :work),
+    call_out: minutes_of(samples, :call_out),
+  }
+}
+
+fn minutes_of(samples: [Sample], activity: Activity) -> Int {
+  samples.count(sample => sample.activity == activity)
+}
+
+// A stretch of time from `start` up to but not including `end`, and how it was spent. One that
+// touches the start or the end of the scenario may go on beyond it.
+pub data Period { start: Int, end: Int, minutes: Totals }
+
+// Returns the unbroken stretches of the samples that are marked.
+pub fn marked_periods(samples: [Sample], marks: [Bool], start: Minute) -> List<Period> {
+  require marks.size == samples.size
+
+  claim are_periods_of(result, marks, start)
+
+  var periods = List<Period>(), at = 0
+  while at < marks.size {
+    invariant 0 <= at <= marks.size
+    invariant are_periods_of(periods, marks[..at], start)
+    invariant at == 0 or at == marks.size or not marks[at - 1] or not marks[at]
+
+    if not marks[at] {
+      at += 1
+      continue
+    }
+
+    first = at
+    while at < marks.size and marks[at] {
+      invariant first <= at <= marks.size and every inside in first..at { marks[inside] }
+
+      at += 1
+    }
+
+    periods.push(Period {
+      start: start + first,
+      end: start + at,
+      minutes: totals(samples[first..at]),
+    })
+  }
+
+  periods
+}
+
+// The periods are in order and don't touch, and they cover the marked minutes and no others.
+pub spec fn are_periods_of(periods: [Period], marks: [Bool], start: Int) -> Bool {
+  every n in 1..periods.size { periods[n - 1].end < periods[n].start }
+    and every period in periods {
+      start <= period.start < period.end <= start + marks.size
+        and every at in period.start - start..period.end - start { marks[at] }
+    }
+    and every at in 0..marks.size {
+      not marks[at] or any period in periods { period.start <= start + at < period.end }
+    }
+}

@@ -16,6 +16,8 @@ pub type Activity =
 // Whether the minute is the worker's own.
 pub fn Activity.is_rest(self) -> Bool { self is :asleep | :free }
 
+pub fn Activity.is_work(self) -> Bool { self is :work | :call_out }
+
 pub type Kind =
   | shift
   | call_out  // Work that interrupts time off, whether on site or just a phone call.

@@ -2,9 +2,11 @@
 
 must only panic explicitly
 
+part proofs/shiftsleep
+
 import ./calendar { Minute, TimeZone }
 import ./model { Settings }
-import ./periods { Span }
+import ./periods { Period, Span, Totals }
 import ./roster { Commitment }
 import ./worker { Sample }
 
@@ -17,6 +19,16 @@ pub data Report {
   samples: List<Sample>,
   // What the worker was doing, in order and with no gaps.
   timeline: List<Span>,
+  // Periods of continuous rest, in which the worker is asleep or free. Any commitment ends one.
+  rests: List<Period>,
+  // The periods between shifts and call-outs, with what travel, duties and sleep took of each.
+  time_off: List<Period>,
+  // The periods in which the worker is awake with alertness under `low_alertness_below`.
+  low_alertness: List<Period>,
+  // The whole scenario's minutes.
+  minutes: Totals,
+  // Those of them that have low alertness.
+  low_alertness_minutes: Totals,
 }
 
 pub type Problem =
@@ -34,15 +46,7 @@ export fn simulate(scenario: Scenario, zone: TimeZone, settings: Settings) -> Re
   }
 
   // That's the most pressing of the demands on it, or rest if there are none.
-  claim if succeeds {
-    every at, sample in result.samples {
-      roster.is_most_pressing(
-        if sample.activity == :asleep { :free } else { sample.activity },
-        scenario.commitments,
-        scenario.start + at,
-      )
-    }
-  }
+  claim if succeeds { meets_demands(result.samples, scenario) }
 
   // **No sleep during a commitment,** from getting up for it to winding down after it.
   claim if succeeds {
@@ -57,6 +61,46 @@ export fn simulate(scenario: Scenario, zone: TimeZone, settings: Settings) -> Re
     every at in 1..result.samples.size { worker.sleeps_when_sleepy(result.samples, at, settings) }
   }
 
+  // **A call-out breaks rest,** as does every other commitment, and it breaks time off too.
+  claim if succeeds {
+    every rest in result.rests {
+      every c in scenario.commitments { is_clear_of(c, rest.start, rest.end) }
+    }
+  }
+
+  claim if succeeds {
+    every off in result.time_off {
+      every c in scenario.commitments {
+        c.kind is :duty | :travel or off.end <= c.start or c.end <= off.start
+      }
+    }
+  }
+
+  // **Exact periods.**
+  claim if succeeds {
+    periods.are_periods_of(
+      result.rests,
+      result.samples.map(s => s.activity is :asleep | :free),
+      scenario.start,
+    )
+  }
+
+  claim if succeeds {
+    periods.are_periods_of(
+      result.time_off,
+      result.samples.map(s => s.activity is not :work | :call_out),
+      scenario.start,
+    )
+  }
+
+  claim if succeeds {
+    periods.are_periods_of(
+      result.low_alertness,
+      result.samples.map(s => s.activity != :asleep and s.alertness < settings.low_alertness_below),
+      scenario.start,
+    )
+  }
+
   Scenario { start, end, commitments } = scenario
   if end <= start { fail :empty_scenario }
 
@@ -66,10 +110,44 @@ export fn simulate(scenario: Scenario, zone: TimeZone, settings: Settings) -> Re
   run_start = start - settings.lead_in
   var samples = worker.live(roster.plan(commitments, run_start, end), run_start, zone, settings)
   samples.remove_range(0, settings.lead_in)
-  Report { timeline: periods.timeline(samples, start), samples }
+  report = Report {
+    timeline: periods.timeline(samples, start),
+    rests: periods.marked_periods(samples, samples.map(s => s.activity.is_rest()), start),
+    time_off: periods.marked_periods(samples, samples.map(s => not s.activity.is_work()), start),
+    low_alertness: periods.marked_periods(
+      samples,
+      samples.map(s => has_low_alertness(s, settings)),
+      start,
+    ),
+    minutes: periods.totals(samples),
+    low_alertness_minutes: periods.totals(samples.filter(s => has_low_alertness(s, settings))),
+    samples,
+  }
+
+  proof {
+    sleeps_are_clear(report.timeline, report.samples, scenario)
+    rests_are_clear(report.rests, report.samples, scenario)
+    time_off_is_clear(report.time_off, report.samples, scenario)
+  }
+
+  report
+}
+
+fn has_low_alertness(sample: Sample, settings: Settings) -> Bool {
+  sample.activity != :asleep and sample.alertness < settings.low_alertness_below
 }
 
 // Whether the time from `start` to `end` shares no minute with any part of a commitment.
 spec fn is_clear_of(c: Commitment, start: Int, end: Int) -> Bool {
   end <= c.start - c.travel_before - c.get_ready or c.end + c.travel_after + c.wind_down <= start
+}
+
+spec fn meets_demands(samples: [Sample], scenario: Scenario) -> Bool {
+  every at, sample in samples {
+    roster.is_most_pressing(
+      if sample.activity == :asleep { :free } else { sample.activity },
+      scenario.commitments,
+      scenario.start + at,
+    )
+  }
 }

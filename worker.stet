@@ -62,14 +62,14 @@ pub fn live(
 
 // Only a free minute can be slept, and nothing else about the plan changes.
 pub spec fn keeps_to(demand: Activity, activity: Activity) -> Bool {
-  if demand.is_rest() { activity.is_rest() } else { activity == demand }
+  if demand is :asleep | :free { activity is :asleep | :free } else { activity == demand }
 }
 
 // Whether a commitment cut a sleep short at this position.
 pub spec fn is_woken_at(samples: [Sample], at: Int) -> Bool {
   1 <= at < samples.size
     and samples[at - 1].activity == :asleep
-    and not samples[at].activity.is_rest()
+    and samples[at].activity is not :asleep | :free
 }
 
 // The rule for the start and the end of sleep. Near the start of `samples`, the waking that allows
@@ -78,7 +78,7 @@ pub spec fn sleeps_when_sleepy(samples: [Sample], at: Int, settings: Settings) -
   if not 1 <= at < samples.size { return false }
 
   now = samples[at]
-  if not now.activity.is_rest() { return true }
+  if now.activity is not :asleep | :free { return true }
   if samples[at - 1].activity == :asleep {
     return (now.activity == :asleep) == (now.sleepiness > settings.wake_at)
   }
