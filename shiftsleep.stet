@@ -5,6 +5,7 @@ must only panic explicitly
 part proofs/shiftsleep
 
 import ./calendar { Minute, TimeZone }
+import ./clashes { Clash }
 import ./model { Settings }
 import ./periods { Period, Span, Totals }
 import ./roster { Commitment }
@@ -25,6 +26,8 @@ pub data Report {
   time_off: List<Period>,
   // The periods in which the worker is awake with alertness under `low_alertness_below`.
   low_alertness: List<Period>,
+  // The commitments that couldn't be kept in full.
+  clashes: List<Clash>,
   // The whole scenario's minutes.
   minutes: Totals,
   // Those of them that have low alertness.
@@ -119,6 +122,7 @@ export fn simulate(scenario: Scenario, zone: TimeZone, settings: Settings) -> Re
       samples.map(s => has_low_alertness(s, settings)),
       start,
     ),
+    clashes: clashes.find(commitments, samples, start),
     minutes: periods.totals(samples),
     low_alertness_minutes: periods.totals(samples.filter(s => has_low_alertness(s, settings))),
     samples,

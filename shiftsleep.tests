@@ -165,3 +165,31 @@ test "a call from deep sleep has a short period of low alertness" {
   expect report.low_alertness.map(low => low.start) == [call.start]
   expect 5 < report.low_alertness_minutes.call_out < 20
 }
+
+test "a duty that the roster makes impossible is reported as a clash" {
+  school_run = Commitment {
+    kind: :duty,
+    start: at(2, 1, 8),
+    end: at(2, 1, 8, 45),
+    travel_after: 30,
+  }
+
+  early = run(at(2, 1, 0), at(2, 2, 0), [shift(at(2, 1, 6), at(2, 1, 14), 30), school_run])
+  tight = run(at(2, 1, 0), at(2, 2, 0), [shift(at(2, 1, 9), at(2, 1, 17), 30), school_run])
+  late = run(at(2, 1, 0), at(2, 2, 0), [shift(at(2, 1, 9, 45), at(2, 1, 17), 30), school_run])
+  expect early.clashes == [Clash { commitment: 1, minutes_lost: 45, travel_lost: 30 }]
+  expect tight.clashes == [Clash { commitment: 1, minutes_lost: 15, travel_lost: 15 }]
+  expect late.clashes == []
+}
+
+test "a call-out takes its minutes from a shift, and only those in the scenario count" {
+  call = Commitment { kind: :call_out, start: at(2, 1, 11, 40), end: at(2, 1, 13) }
+  report = run(at(2, 1, 0), at(2, 1, 12), [shift(at(2, 1, 9), at(2, 1, 17)), call])
+  expect report.clashes == [Clash { commitment: 0, minutes_lost: 20, travel_lost: 0 }]
+}
+
+test "overlapping shifts count once, and don't clash" {
+  shifts = [shift(at(2, 1, 9), at(2, 1, 17)), shift(at(2, 1, 16), at(2, 1, 18))]
+  report = run(at(2, 1, 0), at(2, 2, 0), shifts)
+  expect report.minutes.work == 9 * 60 and report.clashes == []
+}
