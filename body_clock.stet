@@ -19,19 +19,27 @@ fn angle(ticks: Int) -> Angle {
   if turn < ticks_per_day / 2 { turn } else { turn - ticks_per_day }
 }
 
+fn shorter_way(ticks: F64) -> F64 {
+  day = F64(ticks_per_day)
+  (ticks + day / 2.0).floor_mod(day) - day / 2.0
+}
+
 // Converts a time zone's offset from UTC.
 pub fn offset_from_seconds(seconds: zone.OffsetSeconds) -> Angle {
   angle(seconds * ticks_per_second)
 }
 
 pub type BodyClock {
-  pub readonly offset: Angle,  // How far it's ahead of UTC.
-  mid_sleep: Angle,            // The middle of recent sleep, as a time of day in UTC.
+  // How far it's ahead of UTC.
+  pub readonly offset: Angle,
+  // The middle of recent sleep, as a time of day in UTC. It's in ticks, but not whole ones, since
+  // rounding would add up over many short sleeps.
+  mid_sleep: F64,
 }
 
 // Returns a body clock that's in step with a wall clock that's `wall` ahead of UTC.
 pub fn BodyClock.new(wall: Angle, settings: Settings) -> BodyClock {
-  BodyClock { offset: wall, mid_sleep: angle(settings.usual_mid_sleep * ticks_per_minute - wall) }
+  BodyClock { offset: wall, mid_sleep: F64(settings.usual_mid_sleep * ticks_per_minute - wall) }
 }
 
 // Whether a body clock can get from one offset to another in a minute, perhaps across the date
@@ -45,8 +53,10 @@ pub spec fn is_gradual(before: Int, after: Int, settings: Settings) -> Bool {
 pub fn BodyClock.drift(edit self, wall: Angle, settings: Settings) {
   claim is_gradual(old @offset, @offset, settings)
 
-  lateness = angle(@mid_sleep + wall - settings.usual_mid_sleep * ticks_per_minute)
-  target = wall - lateness * settings.adaptation_percent / 100
+  lateness = shorter_way(@mid_sleep + F64(wall - settings.usual_mid_sleep * ticks_per_minute))
+  followed = (lateness * F64(settings.adaptation_percent) / 100.0).round()
+  target =
+    wall - (followed.to_int(-ticks_per_day, ticks_per_day) else panic("it's under half a day"))
   step = angle(target - @offset).clamp(-settings.max_delay_per_day, settings.max_advance_per_day)
   @offset = angle(@offset + step)
 }
@@ -58,8 +68,9 @@ pub fn BodyClock.note_sleep(edit self, start: RunMinute, end: RunMinute, setting
   claim @offset == old @offset
 
   length = end - start
-  change = angle((start + end) * (ticks_per_minute / 2) - @mid_sleep)
-  @mid_sleep = angle(@mid_sleep + change * length / (length + settings.sleep_memory))
+  middle = angle((start + end) * (ticks_per_minute / 2))
+  weight = F64(length) / F64(length + settings.sleep_memory)
+  @mid_sleep = shorter_way(@mid_sleep + weight * shorter_way(F64(middle) - @mid_sleep))
 }
 
 // Returns what the daily rhythm adds to sleepiness at `minute`.

@@ -68,3 +68,11 @@ test "it goes the short way across the date line" {
   expect clock.lag(hours_ahead(13)) == 60.0
   expect clock.lag(hours_ahead(-11)) == 60.0
 }
+
+test "many sleeps that each count for less than a tick still add up" {
+  settings = Settings { sleep_memory: 1_000_000, adaptation_percent: 100 }
+  var clock = BodyClock(0, settings)
+  for _ in 0..10_000 { clock.note_sleep(486, 487, settings) }
+  clock.pass_day(0, settings)
+  expect clock.lag(0).is_near(2.99, 0.01)
+}
