@@ -55,9 +55,7 @@ pub data Settings {
   max_delay_per_day: DayMinutes = 90,
   // The most that it can move earlier.
   max_advance_per_day: DayMinutes = 60,
-}
-  where wake_at < resume_at <= fall_asleep_at,
-    "the thresholds need wake_at < resume_at <= fall_asleep_at"
+} where wake_at < resume_at <= fall_asleep_at
 
 // Returns illustrative settings, for an expert to change.
 export fn default_settings() -> Settings { Settings {} }
