@@ -8,9 +8,12 @@ trap 'rm -rf "$work"' EXIT
 stet build --lib c shiftsleep.stet -o "$work"
 
 compile() {
-  cc -O2 -Wall -Wextra -Werror -iquote "$work" "$1" \
-    "$work/shiftsleep_rt.c" "$work/shiftsleep_try.c" "$work/libshiftsleep.a" -pthread -o "$work/$2"
+  cc -O2 -Wall -Wextra -Werror -iquote "$work" "$@" \
+    "$work/shiftsleep_rt.c" "$work/shiftsleep_try.c" "$work/libshiftsleep.a" -pthread
 }
 
-compile hosts/c/api_test.c api_test
+compile hosts/c/api_test.c -o "$work/api_test"
 "$work/api_test"
+
+compile hosts/c/compare.c hosts/c/roster_file.c -o "$work/compare"
+hosts/c/compare_test.sh "$work/compare"

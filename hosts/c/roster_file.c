@@ -1,0 +1,175 @@
+#include "roster_file.h"
+#include <errno.h>
+#include <inttypes.h>
+#include <stdio.h>
+#include <stdlib.h>
+#include <string.h>
+
+typedef struct {
+  Roster roster;
+  long line;
+  size_t capacity;
+  bool has_zone, has_period;
+} Reader;
+
+static const char blanks[] = " \t\r\n";
+
+_Noreturn void refuse(const char *path, long line, const char *message) {
+  if (line) fprintf(stderr, "%s:%ld: %s\n", path, line, message);
+  else fprintf(stderr, "%s: %s\n", path, message);
+  exit(1);
+}
+
+static void need(const Reader *reader, bool is_true, const char *message) {
+  if (!is_true) refuse(reader->roster.path, reader->line, message);
+}
+
+static const char *next_word(const Reader *reader) {
+  const char *word = strtok(NULL, blanks);
+  need(reader, word, "the line is too short");
+  return word;
+}
+
+static int64_t read_whole(const Reader *reader) {
+  char *rest;
+  errno = 0;
+  int64_t number = strtoll(next_word(reader), &rest, 10);
+  need(reader, !*rest && !errno && number >= 0, "expected a whole number, 0 or more");
+  return number;
+}
+
+static double read_real(const Reader *reader) {
+  char *rest;
+  double number = strtod(next_word(reader), &rest);
+  need(reader, !*rest, "expected a number");
+  return number;
+}
+
+static int64_t read_time(const Reader *reader) {
+  static const char *const problems[] = {
+    [shiftsleep_TimeProblem_not_a_time] = "there's no such date or time",
+    [shiftsleep_TimeProblem_skipped] = "the clocks skipped that time",
+    [shiftsleep_TimeProblem_shown_twice] = "the clocks showed that time twice, so add a or b",
+  };
+
+  need(reader, reader->has_zone, "the zone has to come before any time");
+  const char *word = next_word(reader);
+  shiftsleep_WallTime wall = {0};
+  int size = 0;
+  sscanf(word, "%4" SCNd64 "-%2" SCNd64 "-%2" SCNd64 "T%2" SCNd64 ":%2" SCNd64 "%n",
+         &wall.year, &wall.month, &wall.day, &wall.hour, &wall.minute, &size);
+  if (!strcmp(word + size, "a")) wall.showing = shiftsleep_Showing_first;
+  if (!strcmp(word + size, "b")) wall.showing = shiftsleep_Showing_second;
+  need(reader, size == 16 && (!word[size] || wall.showing != shiftsleep_Showing_only),
+       "expected a time such as 2027-10-25T06:30");
+
+  shiftsleep_IntOrTimeProblem minute = shiftsleep_TimeZone_to_minute(&reader->roster.zone, &wall);
+  if (minute.kind == shiftsleep_IntOrTimeProblem_failed) need(reader, false, problems[minute.failed]);
+  return minute.ok;
+}
+
+static void read_zone(Reader *reader) {
+  need(reader, !reader->has_zone, "there's already a zone");
+  const char *name = next_word(reader);
+
+  // A name that isn't UTF-8 stops the call.
+  shiftsleep_TimeZoneOrTimeProblem zone;
+  shiftsleep_TryStatus call = shiftsleep_try_TimeZone_new(NULL, (shiftsleep_Str){name, strlen(name)}, &zone);
+  need(reader, call == shiftsleep_RETURNED && zone.kind == shiftsleep_TimeZoneOrTimeProblem_ok, "unknown time zone");
+  reader->roster.zone = zone.ok;
+  reader->has_zone = true;
+}
+
+static void read_period(Reader *reader) {
+  need(reader, !reader->has_period, "there's already a period");
+  reader->roster.start = read_time(reader);
+  reader->roster.end = read_time(reader);
+  reader->has_period = true;
+}
+
+static void read_setting(Reader *reader) {
+  const char *name = next_word(reader);
+#define SETTING(field, read) if (!strcmp(name, #field)) { reader->roster.settings.field = read(reader); return; }
+  SETTING(lead_in, read_whole)
+  SETTING(starting_pressure, read_real)
+  SETTING(pressure_rise, read_real)
+  SETTING(pressure_fall, read_real)
+  SETTING(fall_asleep_at, read_real)
+  SETTING(wake_at, read_real)
+  SETTING(resume_at, read_real)
+  SETTING(resume_within, read_whole)
+  SETTING(grogginess, read_real)
+  SETTING(grogginess_fade, read_real)
+  SETTING(low_alertness_below, read_real)
+  SETTING(rhythm_strength, read_real)
+  SETTING(low_point, read_whole)
+  SETTING(usual_mid_sleep, read_whole)
+  SETTING(adaptation_percent, read_whole)
+  SETTING(sleep_memory, read_whole)
+  SETTING(max_delay_per_day, read_whole)
+  SETTING(max_advance_per_day, read_whole)
+#undef SETTING
+  need(reader, false, "unknown setting");
+}
+
+static void read_commitment(Reader *reader, shiftsleep_Kind kind) {
+  Roster *roster = &reader->roster;
+  if (roster->count == reader->capacity) {
+    reader->capacity = reader->capacity * 2 + 16;
+    roster->commitments = realloc(roster->commitments, reader->capacity * sizeof *roster->commitments);
+    roster->lines = realloc(roster->lines, reader->capacity * sizeof *roster->lines);
+    need(reader, roster->commitments && roster->lines, "out of memory");
+  }
+
+  shiftsleep_Commitment commitment = {.kind = kind};
+  commitment.start = read_time(reader);
+  commitment.end = read_time(reader);
+  commitment.get_ready = read_whole(reader);
+  commitment.travel_before = read_whole(reader);
+  commitment.travel_after = read_whole(reader);
+  commitment.wind_down = read_whole(reader);
+  roster->lines[roster->count] = reader->line;
+  roster->commitments[roster->count++] = commitment;
+}
+
+static void read_line(Reader *reader, char *line) {
+  line[strcspn(line, "#")] = 0;
+  const char *word = strtok(line, blanks);
+  if (!word) return;
+
+  if (!strcmp(word, "zone")) read_zone(reader);
+  else if (!strcmp(word, "period")) read_period(reader);
+  else if (!strcmp(word, "set")) read_setting(reader);
+  else if (!strcmp(word, "shift")) read_commitment(reader, shiftsleep_Kind_shift);
+  else if (!strcmp(word, "call_out")) read_commitment(reader, shiftsleep_Kind_call_out);
+  else if (!strcmp(word, "duty")) read_commitment(reader, shiftsleep_Kind_duty);
+  else if (!strcmp(word, "travel")) read_commitment(reader, shiftsleep_Kind_travel);
+  else need(reader, false, "expected zone, period, set, shift, call_out, duty or travel");
+  need(reader, !strtok(NULL, blanks), "the line is too long");
+}
+
+Roster read_roster(const char *path) {
+  FILE *file = fopen(path, "r");
+  if (!file) refuse(path, 0, strerror(errno));
+
+  Reader reader = {.roster = {.path = path, .settings = shiftsleep_default_settings()}};
+  char *line = NULL;
+  size_t capacity = 0;
+  for (ssize_t size; (size = getline(&line, &capacity, file)) >= 0;) {
+    reader.line++;
+    need(&reader, strlen(line) == (size_t)size, "this isn't plain text");
+    read_line(&reader, line);
+  }
+
+  if (!feof(file)) refuse(path, 0, strerror(errno));
+  if (!reader.has_period) refuse(path, 0, "there's no period");
+  free(line);
+  fclose(file);
+  return reader.roster;
+}
+
+void free_roster(Roster *roster) {
+  shiftsleep_drop_TimeZone(&roster->zone);
+  free(roster->commitments);
+  free(roster->lines);
+}
