@@ -1,4 +1,4 @@
-// Runs the model through each roster file that it's given, and sets their totals side by side.
+// Draws the modeled days of each roster file that it's given, and sets their totals side by side.
 #include <inttypes.h>
 #include <stdio.h>
 #include <stdlib.h>
@@ -34,6 +34,18 @@ static Label length(int64_t minutes) {
   return label;
 }
 
+static Label date_and_time(const Roster *roster, int64_t minute) {
+  static const char *const showings[] = {
+    [shiftsleep_Showing_only] = " ", [shiftsleep_Showing_first] = "a", [shiftsleep_Showing_second] = "b",
+  };
+
+  shiftsleep_WallTime wall = shiftsleep_TimeZone_to_wall_time(&roster->zone, minute);
+  Label label;
+  snprintf(label.text, sizeof label.text, "%04d-%02d-%02d %02d:%02d%s", (int)wall.year, (int)wall.month,
+           (int)wall.day, (int)wall.hour, (int)wall.minute, showings[wall.showing]);
+  return label;
+}
+
 // The report belongs to `heap`.
 static shiftsleep_Report simulate(const Roster *roster, shiftsleep_Heap *heap) {
   shiftsleep_Scenario scenario = {roster->start, roster->end, {roster->commitments, roster->count}};
@@ -53,6 +65,66 @@ static shiftsleep_Report simulate(const Roster *roster, shiftsleep_Heap *heap) {
 // Time off at either end of the period may go on beyond it, so it isn't known to be short.
 static bool is_quick_return(const Roster *roster, const shiftsleep_Period *off) {
   return off->start > roster->start && off->end < roster->end && off->end - off->start < QUICK_RETURN;
+}
+
+enum { CELL = 20 };  // minutes
+
+// Draws the day that has `start` in it, and returns where the next begins. Cells are in real time, so
+// the row is longer or shorter when the clocks change. Each shows its most pressing activity, so
+// that a short call isn't hidden.
+static int64_t print_day(const Roster *roster, const shiftsleep_Report *report, int64_t start) {
+  static const char letters[] = {
+    [shiftsleep_Activity_asleep] = 'z', [shiftsleep_Activity_free] = '.',
+    [shiftsleep_Activity_winding_down] = '-', [shiftsleep_Activity_getting_ready] = '+',
+    [shiftsleep_Activity_duty] = 'D', [shiftsleep_Activity_travel] = 't',
+    [shiftsleep_Activity_work] = 'W', [shiftsleep_Activity_call_out] = 'C',
+  };
+
+  shiftsleep_WallTime first = shiftsleep_TimeZone_to_wall_time(&roster->zone, start);
+  int64_t midnight = start - first.hour * 60 - first.minute, end = start;
+  while (end < roster->end && shiftsleep_TimeZone_to_wall_time(&roster->zone, end).day == first.day) end++;
+
+  printf("%.10s ", date_and_time(roster, start).text);
+  for (int64_t cell = midnight; cell < end; cell += CELL) {
+    int activity = -1;
+    for (int64_t minute = cell < start ? start : cell; minute < cell + CELL && minute < end; minute++) {
+      shiftsleep_Activity now = report->samples.data[minute - roster->start].activity;
+      if (now > activity) activity = now;
+    }
+    putchar(activity < 0 ? ' ' : letters[activity]);
+  }
+  putchar('\n');
+  return end;
+}
+
+static void print_chart(const Roster *roster, const shiftsleep_Report *report) {
+  printf("%11s%s\n", "", "00       03       06       09       12       15       18       21");
+  for (int64_t day = roster->start; day < roster->end;) day = print_day(roster, report, day);
+  puts("z asleep  . free  + getting ready  - winding down  D duty  t travel  W work  C call-out\n");
+}
+
+static void print_findings(const Roster *roster, const shiftsleep_Report *report) {
+  for (size_t i = 0; i < report->time_off.size; i++) {
+    const shiftsleep_Period *off = &report->time_off.data[i];
+    if (!is_quick_return(roster, off)) continue;
+    printf("Quick return   %s %s off, with %s of travel and %s of sleep\n", date_and_time(roster, off->start).text,
+           length(off->end - off->start).text, length(off->minutes.travel).text, length(off->minutes.asleep).text);
+  }
+
+  for (size_t i = 0; i < report->clashes.size; i++) {
+    const shiftsleep_Clash *clash = &report->clashes.data[i];
+    printf("Clash          %s line %ld loses %s, and %s of its travel\n",
+           date_and_time(roster, roster->commitments[clash->commitment].start).text,
+           roster->lines[clash->commitment], length(clash->minutes_lost).text, length(clash->travel_lost).text);
+  }
+
+  for (size_t i = 0; i < report->low_alertness.size; i++) {
+    const shiftsleep_Period *low = &report->low_alertness.data[i];
+    printf("Low alertness  %s %s, with %s at work and %s traveling\n", date_and_time(roster, low->start).text,
+           length(low->end - low->start).text, length(low->minutes.work + low->minutes.call_out).text,
+           length(low->minutes.travel).text);
+  }
+  putchar('\n');
 }
 
 static Figures figures_of(const Roster *roster, const shiftsleep_Report *report) {
@@ -116,6 +188,8 @@ int main(int argc, char **argv) {
     shiftsleep_Heap heap = {.limit = memory_limit};
     shiftsleep_Report report = simulate(&roster, &heap);
     printf("Roster %d: %s\n\n", i + 1, roster.path);
+    print_chart(&roster, &report);
+    print_findings(&roster, &report);
     figures[i] = figures_of(&roster, &report);
     shiftsleep_free_heap(&heap);
     free_roster(&roster);

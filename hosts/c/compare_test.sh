@@ -54,3 +54,10 @@ printed '^  at work +0h20$'
 
 if "$compare" examples/agreed.roster "$work/call" > "$work/out" 2>&1; then exit 1; fi
 printed "can't be compared"
+
+# A day of 23 hours has 69 cells, and one that's only partly in the period keeps its place.
+printf "${zone}period 2027-03-27T12:00 2027-03-29T00:20\n" > "$work/spring"
+"$compare" "$work/spring" > "$work/out"
+printed '^2027-03-27 {37}[.z]{36}$'
+printed '^2027-03-28 [.z]{69}$'
+printed '^2027-03-29 [.z]$'
