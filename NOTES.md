@@ -22,3 +22,25 @@
 5. The body clock never jumps. It moves no faster than the expert allows, even when the clocks change.
 6. The reported periods are exactly what the minutes show: none is left out, invented or cut in two.
 7. A time that the clocks skip or show twice is never guessed at.
+
+## Other rules that a user would notice
+- Where commitments overlap, the order is call-out, work, travel, duty, getting ready, winding down.
+- Two commitments that ask the same of a minute, such as overlapping shifts or journeys, count once
+  and don't clash. Nor is it a clash to lose time for getting ready or winding down.
+- Clashes go minute by minute, so the worker still gets ready for a duty that work then displaces.
+- Getting ready and winding down aren't rest. They're time off, as travel and duties are, even the
+  journey to a call-out.
+- A call-out starts when its work does. The phone rings earlier by its `get_ready` and `travel_before`.
+- Being on standby isn't an activity, and doesn't disturb sleep until a call comes.
+- The worker never plans ahead. They don't go to bed early for an early shift, and may doze off a
+  few minutes before they have to be up.
+- A commitment has to last at least a minute, so a shorter call is entered as one minute.
+- The model first runs through a lead-in, of 28 days by default. Commitments count there too, but
+  those before it or after the scenario's end have no effect, and only the scenario is reported.
+- Sleep begins and ends on whole minutes, so the routine that the lead-in settles into can differ by
+  about two minutes with the time that it starts. Give rosters the same start to compare them exactly.
+- Periods are cut at the scenario's start and end, so one that touches either may really be longer.
+- Times are in the years 1 to 9998, and in one zone for each scenario. The zone database is built
+  in, and `zone_database_version` gives its edition.
+- The C caller counts under 11 hours between any two shifts or call-outs as a quick return. It
+  refuses to compare periods of different lengths, and any that needs over 2 GB, or about 85 years.

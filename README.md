@@ -1,2 +1,86 @@
 # Sleep Between the Shifts
-A library for C that steps an imagined worker's sleep pressure and body clock through a roster.
+A library for C that steps an imagined worker's sleep pressure and body clock through a roster, a
+minute at a time. Give it shifts, call-outs, travel, family duties and an expert's settings. It
+returns a timeline, the periods of rest, time off and low alertness, and the commitments that clash.
+It's for comparing rosters. It says nothing about a real person, and draws no legal conclusion.
+
+## Try it
+    stet release shiftsleep.stet --lib c -o out
+    cc -O2 -iquote out hosts/c/compare.c hosts/c/roster_file.c out/*.c out/libshiftsleep.a -pthread -o out/compare
+    out/compare examples/agreed.roster examples/disputed.roster
+
+That prints [examples/comparison.txt](examples/comparison.txt), which has days like these. A letter is
+20 minutes, and shows the most pressing activity in them.
+
+               00       03       06       09       12       15       18       21
+    2027-10-27 zzzzzzzzzzzzzzzzzz...+++DDt..........++tttWWWWWWWWWWWWWWWWWWWWWWWWttt---
+    2027-10-28 zzzzzzzzzzzzz++tttWWWWWWWWWWWWWWWWWWWWWWWWttt---...............zzzzzzzzz
+    2027-10-29 zzC-zzzzttCCCCtt-zzzz+++DDt......zzz....................................
+    z asleep  . free  + getting ready  - winding down  D duty  t travel  W work  C call-out
+
+    Quick return   2027-10-27 22:00  8h00 off, with 1h30 of travel and 4h50 of sleep
+
+A roster file has these lines, and `#` begins a comment. Times are local, as in `2027-10-25T06:30`.
+If the clocks show one twice, end it with `a` for the first or `b` for the second.
+
+| Line | Meaning |
+|-|-|
+| `zone NAME` | An IANA time zone. It comes before any time. |
+| `period START END` | What to report on. |
+| `KIND START END READY THERE BACK WIND_DOWN` | A `shift`, `call_out`, `duty` or `travel`, with the minutes spent getting ready, traveling each way and winding down. |
+| `set NAME VALUE` | One of the settings in [model.stet](model.stet). |
+
+## Call it from your own C
+Start from [examples/one_night.c](examples/one_night.c). out/shiftsleep.h describes every field.
+
+    cc -O2 -iquote out examples/one_night.c out/*.c out/libshiftsleep.a -pthread -o out/one_night
+    out/one_night
+
+1. Find a zone with `shiftsleep_TimeZone_new`, and turn local times into minutes with `shiftsleep_TimeZone_to_minute`.
+2. Change what you need in `shiftsleep_default_settings()`.
+3. Call `shiftsleep_try_simulate`. Ranges are checked on every call, and a bad value stops it and
+   loses what its heap holds, so give each report a heap of its own. Plain `shiftsleep_simulate` aborts instead.
+
+A report takes about 23 MB for each year that it covers, and a tenth of a second or so. Set the
+heap's `limit` if people type the dates.
+
+## The model
+It's the two-process model of sleep. The defaults, in brackets, are illustrations and haven't been
+fitted to any data.
+- **Pressure** rises toward 1 while awake and falls toward 0 while asleep, exponentially (time
+  constants of 18.2 and 4.2 hours).
+- **Sleepiness** is pressure plus a daily cosine (±0.12), which peaks at 04:00 on the body clock.
+- **Sleep** begins in a free minute when sleepiness reaches a threshold (0.65). It ends at a lower one
+  (0.17), or when a commitment needs the worker up. For a while after that (4 hours), less is enough
+  to go back to sleep (0.3).
+- **The body clock** heads for the wall clock's time, shifted by a share (half) of how far recent
+  sleep has been from its usual time. It moves at a limited rate (90 minutes later or 60 earlier a day).
+- **Alertness** is 1 less sleepiness and the grogginess of waking (up to 0.4, with a time constant of
+  half an hour). It's low when the worker is awake and it's under a threshold (0.3).
+
+It has no planned naps, caffeine, light or noise, and no debt that builds up over weeks: one full
+sleep clears nearly all the pressure. So a run of short nights shows more in the hours slept than in
+low alertness.
+
+## What's proved
+For every scenario and all settings, when `simulate` returns a report:
+- The timeline runs from the scenario's first minute to its last with no gap or overlap, and agrees
+  with the sample for each minute.
+- No sleep and no period of rest overlaps any commitment, from getting ready to winding down. No
+  period of time off overlaps a shift or a call-out.
+- Sleep begins only when the reported sleepiness is at the threshold, or at the lower one soon after
+  being woken. A free worker who reaches the full threshold does fall asleep, and sleeps until rested
+  or needed. This leaves out the report's first minute. For its first `resume_within` minutes, it also
+  leaves out that they were woken, since that may have been before the report.
+- The periods of rest, time off and low alertness cover exactly the minutes that qualify, and none is
+  cut in two.
+
+It's also proved that `simulate` reports a failure exactly when the scenario or a commitment doesn't
+end after it starts, that one minute's step never moves the body clock faster than the settings
+allow, and that no index or integer in the library's own code goes out of range.
+
+## What's only tested
+The numbers for pressure, sleepiness, alertness and the body clock's lag, going back to sleep, which
+activity a committed minute gets, the totals and the clashes are compared with a separate plain model,
+on random rosters and settings across both changes of the clocks. Converting local times, the lead-in
+and the C programs have tests of their own. Whether the model fits real sleep is a question for the expert.

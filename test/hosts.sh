@@ -17,3 +17,7 @@ compile hosts/c/api_test.c -o "$work/api_test"
 
 compile hosts/c/compare.c hosts/c/roster_file.c -o "$work/compare"
 hosts/c/compare_test.sh "$work/compare"
+
+compile examples/one_night.c -o "$work/one_night"
+"$work/one_night" > "$work/rests"
+printf '240 minutes of rest, 177 asleep\n310 minutes of rest, 290 asleep\n' | diff -u - "$work/rests"
