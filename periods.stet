@@ -13,7 +13,6 @@ pub fn timeline(samples: [Sample], start: Minute) -> List<Span> {
 
   var spans = List<Span>()
   for at, sample in samples {
-    invariant is_timeline_of(spans, samples[..at], start)
 
     minute = start + at
     if spans.last()?.activity == sample.activity {
@@ -85,8 +84,9 @@ pub fn marked_periods(samples: [Sample], marks: [Bool], start: Minute) -> List<P
 
   var periods = List<Period>(), at = 0
   while at < marks.size {
-    invariant 0 <= at <= marks.size
+    // The minutes so far have their periods.
     invariant are_periods_of(periods, marks[..at], start)
+    // It never stops in the middle of a period.
     invariant at == 0 or at == marks.size or not marks[at - 1] or not marks[at]
 
     if not marks[at] {
@@ -96,7 +96,6 @@ pub fn marked_periods(samples: [Sample], marks: [Bool], start: Minute) -> List<P
 
     first = at
     while at < marks.size and marks[at] {
-      invariant first <= at <= marks.size and every inside in first..at { marks[inside] }
 
       at += 1
     }

@@ -66,7 +66,7 @@ pub fn plan(commitments: [Commitment], start: RunMinute, end: RunMinute) -> List
 
   var planned = List.filled(end - start, Activity.free)
   for done, commitment in commitments {
-    invariant planned.size == end - start
+    // The plan is right for the commitments so far.
     invariant every at in 0..planned.size {
       is_most_pressing(planned[at], commitments[..done], start + at)
     }

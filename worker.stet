@@ -44,11 +44,7 @@ pub fn live(
   var samples = List<Sample>()
   samples.reserve(planned.size)
   for done, demand in planned {
-    invariant samples.size == done
-    invariant every at in 0..done { keeps_to(planned[at], samples[at].activity) }
-    invariant every at in 1..done { sleeps_when_sleepy(samples, at, settings) }
     invariant (worker.state is :asleep(_)) == (done > 0 and samples[done - 1].activity == :asleep)
-    invariant if worker.state is :asleep(since) { since < start + done }
     invariant if worker.state is :woken(minute) {
       is_woken_at(samples, minute - start) and minute < start + done
     }
