@@ -13,7 +13,6 @@ pub fn timeline(samples: [Sample], start: Minute) -> List<Span> {
 
   var spans = List<Span>()
   for at, sample in samples {
-
     minute = start + at
     if spans.last()?.activity == sample.activity {
       spans[spans.size - 1].end = minute + 1
@@ -86,6 +85,7 @@ pub fn marked_periods(samples: [Sample], marks: [Bool], start: Minute) -> List<P
   while at < marks.size {
     // The minutes so far have their periods.
     invariant are_periods_of(periods, marks[..at], start)
+
     // It never stops in the middle of a period.
     invariant at == 0 or at == marks.size or not marks[at - 1] or not marks[at]
 
@@ -95,10 +95,7 @@ pub fn marked_periods(samples: [Sample], marks: [Bool], start: Minute) -> List<P
     }
 
     first = at
-    while at < marks.size and marks[at] {
-
-      at += 1
-    }
+    while at < marks.size and marks[at] { at += 1 }
 
     periods.push(Period {
       start: start + first,
