@@ -76,6 +76,19 @@ test "the lead-in leaves the same routine, whenever the report starts" {
   expect (span.start - at(2, 2, 23, 2)).abs() <= 1 and (span.end - at(2, 3, 7, 11)).abs() <= 1
 }
 
+// Returns what a free worker does in each minute of a day, from noon by the local clocks.
+fn free_day(zone_name: Str) -> List<roster.Activity> {
+  place = TimeZone(zone_name)
+  noon = place.to_minute(WallTime { year: 2027, month: 2, day: 1, hour: 12, minute: 0 })
+  report = simulate(Scenario { start: noon, end: noon + 1440, commitments: [] }, place, defaults)
+  report.samples.map(sample => sample.activity)
+}
+
+test "a free worker keeps the same hours by the local clocks, wherever they live" {
+  zone_name = each("America/Los_Angeles", "America/St_Johns", "Asia/Kathmandu", "Pacific/Chatham")
+  expect free_day(zone_name) == free_day("Europe/London")
+}
+
 test "a commitment in the lead-in still tires the worker" {
   night = [shift(at(2, 1, 22), at(2, 2, 7))]
   whole = run(at(2, 1, 9), at(2, 3, 9), night)

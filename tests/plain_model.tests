@@ -9,11 +9,22 @@ import ../periods { Period, Totals }
 import ../roster { Activity, Commitment, Kind }
 import ../shiftsleep { Report, Scenario, simulate }
 
-const london = TimeZone("Europe/London")
 const days = 4
 
-// Each is a minute at which London's clocks change, with their offsets before and after it.
-const changes = [(1_806_195_600 / 60, 0.0, 60.0), (1_824_944_400 / 60, 60.0, 0.0)]
+// A change of the clocks, with its Unix time and the minutes by which they're ahead of UTC before
+// and after it. These are written out so that the plain model needn't ask the library for them.
+table Change        | zone: Str             | time: Int     | before: F64 | after: F64 {
+  london_spring     | "Europe/London"       | 1_806_195_600 | 0.0         | 60.0
+  london_autumn     | "Europe/London"       | 1_824_944_400 | 60.0        | 0.0
+  behind_utc        | "America/New_York"    | 1_825_567_200 | -240.0      | -300.0
+  behind_by_a_half  | "America/St_Johns"    | 1_805_002_200 | -210.0      | -150.0
+  by_half_an_hour   | "Australia/Lord_Howe" | 1_806_764_400 | 660.0       | 630.0
+  by_a_quarter      | "Asia/Kathmandu"      | 504_901_800   | 330.0       | 345.0
+  over_12_hours     | "Pacific/Chatham"     | 1_821_880_800 | 765.0       | 825.0
+  across_date_line  | "Pacific/Apia"        | 1_325_239_200 | -600.0      | 840.0
+  by_part_of_minute | "Africa/Monrovia"     | 63_593_100    | -44.5       | 0.0
+  before_1970       | "America/Chicago"     | -84_384_000   | -360.0      | -300.0
+}
 
 fn random_roster(seed: u64, start: Int) -> List<Commitment> {
   var rng = random.new(seed), roster = List<Commitment>()
@@ -58,13 +69,13 @@ fn required(roster: [Commitment], minute: Int) -> Activity? {
 
 fn shorter_way(minutes: F64) -> F64 { (minutes + 720.0).floor_mod(1440.0) - 720.0 }
 
-fn expect_minutes(report: Report, scenario: Scenario, change: (Int, F64, F64), s: Settings) {
-  var pressure: F64 = s.starting_pressure, grogginess = 0.0, body = change.1
-  var mid_sleep = F64(s.usual_mid_sleep) - change.1, slept = 0, woken: Int? = none
+fn expect_minutes(report: Report, scenario: Scenario, change: Change, s: Settings) {
+  var pressure: F64 = s.starting_pressure, grogginess = 0.0, body = change.before
+  var mid_sleep = F64(s.usual_mid_sleep) - change.before, slept = 0, woken: Int? = none
   for at, sample in report.samples {
     minute = scenario.start + at
-    wall = if minute < change.0 { change.1 } else { change.2 }
-    body_time = F64(minute % 1440) + body
+    wall = if minute < change.time / 60 { change.before } else { change.after }
+    body_time = F64(minute.floor_mod(1440)) + body
     rhythm = s.rhythm_strength * (tau * (body_time - F64(s.low_point)) / 1440.0).cos()
     expect sample.pressure.is_near(pressure, 1e-9) and 0.0 <= sample.pressure <= 1.0
     expect sample.sleepiness.is_near(pressure + rhythm, 1e-4)
@@ -92,7 +103,8 @@ fn expect_minutes(report: Report, scenario: Scenario, change: (Int, F64, F64), s
       grogginess *= fade
       if slept > 0 {
         weight = F64(slept) / F64(slept + s.sleep_memory)
-        mid_sleep += weight * shorter_way(F64(minute % 1440) - F64(slept) / 2.0 - mid_sleep)
+        mid_sleep += weight
+          * shorter_way(F64(minute.floor_mod(1440)) - F64(slept) / 2.0 - mid_sleep)
         woken = if duty is none { none } else { minute }
         slept = 0
       }
@@ -142,27 +154,45 @@ fn expect_clashes(report: Report, scenario: Scenario) {
   expect report.clashes.map(c => (Int(c.commitment), c.minutes_lost, c.travel_lost)) == expected
 }
 
-fn expect_agreement(seed: u64, is_autumn: Bool, given: Settings) {
+// The lead-in has to leave some of the days to report on.
+type LeadIn = Int where 0 <= it < days * 1440
+
+fn expect_agreement(seed: u64, change: Change, lead_in: LeadIn, given: Settings) {
+  zone = TimeZone(change.zone)
   settings = Settings { ..given, lead_in: 0 }
-  change = changes[Int(is_autumn)]
-  start = change.0 - 2000
+  start = change.time / 60 - 2000
   roster = random_roster(seed, start)
   scenario = Scenario { start, end: start + days * 1440, commitments: roster }
-  report = simulate(scenario, london, settings)
+  report = simulate(scenario, zone, settings)
   expect_minutes(report, scenario, change, settings)
   expect_totals(report, scenario, settings)
   expect_clashes(report, scenario)
 
-  backward = simulate(Scenario { ..scenario, commitments: roster.reversed() }, london, settings)
+  backward = simulate(Scenario { ..scenario, commitments: roster.reversed() }, zone, settings)
   expect backward.samples == report.samples
+
+  // Making the first minutes a lead-in only leaves them out of the report.
+  rest = Scenario { ..scenario, start: start + lead_in }
+  later = simulate(rest, zone, Settings { ..given, lead_in })
+  expect later.samples == report.samples[lead_in..]
+  expect_totals(later, rest, settings)
+  expect_clashes(later, rest)
 }
 
-test "any roster across a clock change agrees with the plain model" (seed: u64, is_autumn: Bool) {
+test "any roster across a clock change agrees with the plain model" (
+  seed: u64,
+  change: Change,
+  lead_in: LeadIn,
+) {
   set_time_limit(120s)
-  expect_agreement(seed, is_autumn, Settings {})
+  expect_agreement(seed, change, lead_in, Settings {})
 }
 
-test "so do any settings" (seed: u64, is_autumn: Bool, settings: Settings) {
+test "so do any settings" (seed: u64, change: Change, lead_in: LeadIn, settings: Settings) {
   set_time_limit(120s)
-  expect_agreement(seed, is_autumn, settings)
+  expect_agreement(seed, change, lead_in, settings)
+}
+
+test "every change of the clocks agrees with it, in the report or in the lead-in" {
+  expect_agreement(1, each(Change.all), each(1000, 3000), Settings {})
 }
