@@ -49,7 +49,7 @@ export fn simulate(scenario: Scenario, zone: TimeZone, settings: Settings) -> Re
   }
 
   // That's the most pressing of the demands on it, or rest if there are none.
-  claim if succeeds { meets_demands(result.samples, scenario) }
+  claim if succeeds { meets_demands(result.samples, scenario, lead_in: 0) }
 
   // **No sleep during a commitment,** from getting up for it to winding down after it.
   claim if succeeds {
@@ -59,9 +59,28 @@ export fn simulate(scenario: Scenario, zone: TimeZone, settings: Settings) -> Re
     }
   }
 
-  // **Sleep only when sleepy.**
+  // **Sleep exactly when sleepy.** That depends on what came before, so it's said of the whole run,
+  // of which the report is the part after the lead-in.
   claim if succeeds {
-    every at in 1..result.samples.size { worker.sleeps_when_sleepy(result.samples, at, settings) }
+    run = whole_run(scenario, zone, settings)
+    run.size == settings.lead_in + result.samples.size
+      and identical(result.samples, run[settings.lead_in..])
+      and meets_demands(run, scenario, settings.lead_in)
+      and every at in 0..run.size { worker.sleeps_when_sleepy(run, at, settings) }
+  }
+
+  // So a worker whom no commitment has lately disturbed is never put to bed under the full
+  // threshold.
+  claim if succeeds {
+    every at in 1..result.samples.size {
+      now = result.samples[at]
+      minute = scenario.start + at
+      if now.activity == :asleep and result.samples[at - 1].activity != :asleep {
+        now.sleepiness >= settings.fall_asleep_at or any c in scenario.commitments {
+          not is_clear_of(c, minute - settings.resume_within, minute)
+        }
+      }
+    }
   }
 
   // **A call-out breaks rest,** as does every other commitment, and it breaks time off too.
@@ -110,8 +129,7 @@ export fn simulate(scenario: Scenario, zone: TimeZone, settings: Settings) -> Re
   // A call-out of no length would break no rest, so it mustn't pass unnoticed.
   if commitments.find_where(c => c.end <= c.start) is some(index) { fail :empty_commitment(index) }
 
-  run_start = start - settings.lead_in
-  var samples = worker.live(roster.plan(commitments, run_start, end), run_start, zone, settings)
+  var samples = whole_run(scenario, zone, settings)
   samples.remove_range(0, settings.lead_in)
   report = Report {
     timeline: periods.timeline(samples, start),
@@ -137,6 +155,14 @@ export fn simulate(scenario: Scenario, zone: TimeZone, settings: Settings) -> Re
   report
 }
 
+// Returns a sample for each minute of the lead-in, and then of the scenario.
+fn whole_run(scenario: Scenario, zone: TimeZone, settings: Settings) -> List<Sample> {
+  require scenario.start < scenario.end
+
+  start = scenario.start - settings.lead_in
+  worker.live(roster.plan(scenario.commitments, start, scenario.end), start, zone, settings)
+}
+
 fn has_low_alertness(sample: Sample, settings: Settings) -> Bool {
   sample.activity != :asleep and sample.alertness < settings.low_alertness_below
 }
@@ -146,12 +172,13 @@ spec fn is_clear_of(c: Commitment, start: Int, end: Int) -> Bool {
   end <= c.start - c.travel_before - c.get_ready or c.end + c.travel_after + c.wind_down <= start
 }
 
-spec fn meets_demands(samples: [Sample], scenario: Scenario) -> Bool {
+// `samples` begins `lead_in` minutes before the scenario does.
+spec fn meets_demands(samples: [Sample], scenario: Scenario, lead_in: Int) -> Bool {
   every at, sample in samples {
     roster.is_most_pressing(
       if sample.activity == :asleep { :free } else { sample.activity },
       scenario.commitments,
-      scenario.start + at,
+      scenario.start - lead_in + at,
     )
   }
 }

@@ -97,6 +97,14 @@ test "a commitment in the lead-in still tires the worker" {
   expect part.samples == whole.samples[1440..]
 }
 
+test "a worker who was woken in the lead-in can go back to sleep in the report's first minute" {
+  call = Commitment { kind: :call_out, start: at(2, 2, 2), end: at(2, 2, 2, 30) }
+  (resume_within, activity) = each((30, roster.Activity.asleep), (29, :free))
+  first = run(call.end, call.end + 1, [call], Settings { resume_within }).samples[0]
+  expect first.activity == activity
+  expect defaults.resume_at < first.sleepiness < defaults.fall_asleep_at
+}
+
 test "with no lead-in the run begins at the starting pressure" {
   report = run(at(2, 1, 12), at(2, 1, 12, 1), [], Settings { lead_in: 0, starting_pressure: 0.9 })
   expect report.story() == ["12:00 asleep"] and report.samples[0].pressure == 0.9

@@ -31,7 +31,7 @@ pub fn live(
 
   claim result.size == planned.size
   claim every at in 0..result.size { keeps_to(planned[at], result[at].activity) }
-  claim every at in 1..result.size { sleeps_when_sleepy(result, at, settings) }
+  claim every at in 0..result.size { sleeps_when_sleepy(result, at, settings) }
 
   clock = BodyClock(offset_from_seconds(zone.offset_at(start)), settings)
   var worker = Worker {
@@ -46,8 +46,18 @@ pub fn live(
   for done, demand in planned {
     invariant (worker.state is :asleep(_)) == (done > 0 and samples[done - 1].activity == :asleep)
     invariant if worker.state is :woken(minute) {
-      is_woken_at(samples, minute - start) and minute < start + done
+      is_woken_at(samples, minute - start)
+        and minute < start + done
+        and is_awake_between(samples, minute - start, done)
     }
+
+    invariant if worker.state is :awake {
+      every woken in 0..done {
+        not (is_woken_at(samples, woken) and is_awake_between(samples, woken, done))
+      }
+    }
+
+    invariant every at in 0..done { sleeps_when_sleepy(samples, at, settings) }
 
     minute = start + done
     samples.push(worker.step(minute, demand, offset_from_seconds(zone.offset_at(minute)), settings))
@@ -68,23 +78,32 @@ pub spec fn is_woken_at(samples: [Sample], at: Int) -> Bool {
     and samples[at].activity is not :asleep | :free
 }
 
-// The rule for the start and the end of sleep. Near the start of `samples`, the waking that allows
-// the lower threshold may have come before them.
+pub spec fn is_awake_between(samples: [Sample], from: Int, to: Int) -> Bool {
+  0 <= from and to <= samples.size and every at in from..to { samples[at].activity != :asleep }
+}
+
+// Whether a commitment ended the last sleep before `at`, and recently enough for the lower
+// threshold.
+pub spec fn may_resume(samples: [Sample], at: Int, settings: Settings) -> Bool {
+  any woken in at - settings.resume_within..at {
+    is_woken_at(samples, woken) and is_awake_between(samples, woken, at)
+  }
+}
+
+// The rule for the start and the end of sleep, which settles every minute of rest one way or the
+// other. `samples` is a whole run, which the worker comes to awake.
 pub spec fn sleeps_when_sleepy(samples: [Sample], at: Int, settings: Settings) -> Bool {
-  if not 1 <= at < samples.size { return false }
+  if not 0 <= at < samples.size { return false }
 
   now = samples[at]
   if now.activity is not :asleep | :free { return true }
-  if samples[at - 1].activity == :asleep {
+  if at > 0 and samples[at - 1].activity == :asleep {
     return (now.activity == :asleep) == (now.sleepiness > settings.wake_at)
   }
 
-  if now.sleepiness >= settings.fall_asleep_at { return now.activity == :asleep }
-
-  now.activity != :asleep
-    or (now.sleepiness >= settings.resume_at
-      and (at <= settings.resume_within
-        or any woken in at - settings.resume_within..at { is_woken_at(samples, woken) }))
+  (now.activity == :asleep)
+    == (now.sleepiness >= settings.fall_asleep_at
+      or (now.sleepiness >= settings.resume_at and may_resume(samples, at, settings)))
 }
 
 // Lives through one minute, in which the wall clock is `wall` ahead of UTC.

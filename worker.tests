@@ -64,6 +64,12 @@ test "the lower threshold lasts exactly as long as it's set to" {
   expect lived([call(120, 1)], 1, Settings { resume_within: 0 })[121].activity == :free
 }
 
+test "however long the lower threshold lasts, it needs a waking and ends with the next sleep" {
+  lasting = Settings { resume_within: 100 * day }
+  commitments = each(List<Commitment>(), [call(120, 30)])
+  expect lived(commitments, 3, lasting) == lived(commitments, 3)
+}
+
 test "a call during the evening doesn't lower the threshold" {
   expect sleeps(lived([call(20 * 60, 10)], 1)) == sleeps(lived([], 1))
 }

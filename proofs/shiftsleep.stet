@@ -3,7 +3,7 @@
 part of shiftsleep
 
 proof fn outranks(samples: [Sample], scenario: Scenario, at: Int, c: Commitment) {
-  require meets_demands(samples, scenario), scenario.commitments.has(c), 0 <= at < samples.size
+  require meets_demands(samples, scenario, 0), scenario.commitments.has(c), 0 <= at < samples.size
 
   spec minute = scenario.start + at
 
@@ -14,7 +14,7 @@ proof fn outranks(samples: [Sample], scenario: Scenario, at: Int, c: Commitment)
 }
 
 proof fn rest_is_clear(samples: [Sample], scenario: Scenario, start: Int, end: Int) {
-  require meets_demands(samples, scenario), every c in scenario.commitments { c.start < c.end }
+  require meets_demands(samples, scenario, 0), every c in scenario.commitments { c.start < c.end }
   require scenario.start <= start < end <= scenario.start + samples.size
   require every at in start - scenario.start..end - scenario.start {
     samples[at].activity.is_rest()
@@ -27,7 +27,7 @@ proof fn rest_is_clear(samples: [Sample], scenario: Scenario, start: Int, end: I
 }
 
 proof fn sleeps_are_clear(spans: [Span], samples: [Sample], scenario: Scenario) {
-  require meets_demands(samples, scenario), every c in scenario.commitments { c.start < c.end }
+  require meets_demands(samples, scenario, 0), every c in scenario.commitments { c.start < c.end }
   require periods.is_timeline_of(spans, samples, scenario.start)
 
   claim every span in spans {
@@ -39,7 +39,7 @@ proof fn sleeps_are_clear(spans: [Span], samples: [Sample], scenario: Scenario) 
 }
 
 proof fn rests_are_clear(rests: [Period], samples: [Sample], scenario: Scenario) {
-  require meets_demands(samples, scenario), every c in scenario.commitments { c.start < c.end }
+  require meets_demands(samples, scenario, 0), every c in scenario.commitments { c.start < c.end }
   require periods.are_periods_of(rests, samples.map(s => s.activity.is_rest()), scenario.start)
 
   claim every rest in rests {
@@ -50,7 +50,7 @@ proof fn rests_are_clear(rests: [Period], samples: [Sample], scenario: Scenario)
 }
 
 proof fn time_off_is_clear(time_off: [Period], samples: [Sample], scenario: Scenario) {
-  require meets_demands(samples, scenario), every c in scenario.commitments { c.start < c.end }
+  require meets_demands(samples, scenario, 0), every c in scenario.commitments { c.start < c.end }
   require periods.are_periods_of(
     time_off,
     samples.map(s => not s.activity.is_work()),
