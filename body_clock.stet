@@ -26,6 +26,9 @@ fn shorter_way(ticks: F64) -> F64 {
 
 // Converts a time zone's offset from UTC.
 pub fn offset_from_seconds(seconds: zone.OffsetSeconds) -> Angle {
+  // Only whole days are dropped, and a second is 24 ticks.
+  claim (result - seconds * 24).floor_mod(1440 * 1440) == 0
+
   angle(seconds * ticks_per_second)
 }
 
@@ -79,7 +82,22 @@ pub fn BodyClock.rhythm(self, minute: RunMinute, settings: Settings) -> F64 {
   settings.rhythm_strength * (tau * F64(since_low_point) / F64(ticks_per_day)).cos()
 }
 
+// Works back from a reported lag to the body clock's offset, when the wall clock is `wall` ahead of
+// UTC.
+pub spec fn offset_shown(lag: F64, wall: Int) -> Int? {
+  behind = (lag * 1440.0).round().to_int() else return none
+  (wall - behind + 720 * 1440).floor_mod(1440 * 1440) - 720 * 1440
+}
+
 // Returns how many minutes it's behind the wall clock.
 pub fn BodyClock.lag(self, wall: Angle) -> F64 {
-  F64(angle(wall - @offset)) / F64(ticks_per_minute)
+  claim offset_shown(result, wall) == @offset
+
+  behind = angle(wall - @offset)
+  minutes = F64(behind) / F64(ticks_per_minute)
+
+  // Rounding loses no tick.
+  prove (minutes * 1440.0).round().to_int() == behind
+
+  minutes
 }

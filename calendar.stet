@@ -68,6 +68,11 @@ export fn TimeZone.to_minute(self, wall: WallTime) -> Minute fails TimeProblem {
 
 // Returns what the clocks show at `minute`.
 export fn TimeZone.to_wall_time(self, minute: Minute) -> WallTime {
+  // It's UTC plus the offset that the model goes by.
+  spec local_seconds = minute * 60 + @offset_at(minute)
+
+  claim result.hour * 60 + result.minute == local_seconds.floor_mod(86_400) / 60
+
   moment = Moment.from_seconds(minute * 60)
   local = @rules.to_local(moment)
   WallTime {

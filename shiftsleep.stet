@@ -83,6 +83,19 @@ export fn simulate(scenario: Scenario, zone: TimeZone, settings: Settings) -> Re
     }
   }
 
+  // **The body clock never jumps,** even when the wall clock does.
+  claim if succeeds {
+    every at in 1..result.samples.size {
+      worker.drifts_gradually(
+        result.samples[at - 1],
+        result.samples[at],
+        scenario.start + at,
+        zone,
+        settings,
+      )
+    }
+  }
+
   // **A call-out breaks rest,** as does every other commitment, and it breaks time off too.
   claim if succeeds {
     every rest in result.rests {

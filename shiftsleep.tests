@@ -69,6 +69,16 @@ test "the body doesn't notice the clocks change, and catches up over the next da
   expect lags[20 * 1440].abs() < 2.0
 }
 
+test "a body clock that isn't allowed to move stays where it was when the clocks change" {
+  (month, day, jump) = each((3, 27, 60.0), (10, 30, -60.0))
+  fixed = Settings { max_delay_per_day: 0, max_advance_per_day: 0 }
+  night = shift(at(month, day, 22), at(month, day + 1, 6))
+  report = run(night.start, night.start + 7 * 1440, [night], fixed)
+  var lags = report.samples.map(sample => sample.body_clock_lag)
+  lags.dedup()
+  expect lags == [0.0, jump]
+}
+
 test "the lead-in leaves the same routine, whenever the report starts" {
   start = at(2, 1, each(0, 3, 9, 18, 23))
   night = run(start, at(2, 3, 12), []).timeline.last_where(span => span.activity == :asleep)

@@ -32,6 +32,9 @@ pub fn live(
   claim result.size == planned.size
   claim every at in 0..result.size { keeps_to(planned[at], result[at].activity) }
   claim every at in 0..result.size { sleeps_when_sleepy(result, at, settings) }
+  claim every at in 1..result.size {
+    drifts_gradually(result[at - 1], result[at], start + at, zone, settings)
+  }
 
   clock = BodyClock(offset_from_seconds(zone.offset_at(start)), settings)
   var worker = Worker {
@@ -58,9 +61,19 @@ pub fn live(
     }
 
     invariant every at in 0..done { sleeps_when_sleepy(samples, at, settings) }
+    invariant if done > 0 {
+      body_offset(samples[done - 1], start + done - 1, zone) is some(before)
+        and body_clock.is_gradual(before, worker.clock.offset, settings)
+    }
+
+    invariant every at in 1..done {
+      drifts_gradually(samples[at - 1], samples[at], start + at, zone, settings)
+    }
 
     minute = start + done
+    spec offset = worker.clock.offset
     samples.push(worker.step(minute, demand, offset_from_seconds(zone.offset_at(minute)), settings))
+    prove body_offset(samples[done], minute, zone) == offset
   }
 
   samples
@@ -104,6 +117,27 @@ pub spec fn sleeps_when_sleepy(samples: [Sample], at: Int, settings: Settings) -
   (now.activity == :asleep)
     == (now.sleepiness >= settings.fall_asleep_at
       or (now.sleepiness >= settings.resume_at and may_resume(samples, at, settings)))
+}
+
+// How far the body clock is ahead of UTC, by the sample for `minute`. The sample's own lag jumps
+// when the wall clock does.
+pub spec fn body_offset(sample: Sample, minute: Int, zone: TimeZone) -> Int? {
+  if not -7_000_000_000 <= minute <= 7_000_000_000 { return none }
+
+  body_clock.offset_shown(sample.body_clock_lag, offset_from_seconds(zone.offset_at(minute)))
+}
+
+// Whether the body clock kept to its limits between two samples, of which `now` is for `minute`.
+pub spec fn drifts_gradually(
+  before: Sample,
+  now: Sample,
+  minute: Int,
+  zone: TimeZone,
+  settings: Settings,
+) -> Bool {
+  body_offset(before, minute - 1, zone) is some(from)
+    and body_offset(now, minute, zone) is some(to)
+    and body_clock.is_gradual(from, to, settings)
 }
 
 // Lives through one minute, in which the wall clock is `wall` ahead of UTC.
