@@ -50,6 +50,46 @@ export fn zone_database_version() -> Str { tzdata.version }
 
 // Returns the minute at which the clocks show `wall`.
 export fn TimeZone.to_minute(self, wall: WallTime) -> Minute fails TimeProblem {
+  spec is_in_calendar = 1 <= wall.year <= 9998
+
+  // The clocks really show it then, or in the seconds just before.
+  claim if succeeds and is_in_calendar {
+    any moment: Moment { @shows(moment, wall) and minute_of(moment) == result }
+  }
+
+  // **No guessing.** Any other showing is one that the caller ruled out.
+  claim if succeeds and is_in_calendar {
+    every moment: Moment {
+      if @shows(moment, wall) {
+        match wall.showing {
+          :only => result == minute_of(moment)
+          :first => result <= minute_of(moment)
+          :second => result >= minute_of(moment)
+        }
+      }
+    }
+  }
+
+  // Nor is a time refused for a reason that isn't so.
+  claim if fails :skipped and is_in_calendar {
+    every moment: Moment { not @shows(moment, wall) }
+  }
+
+  claim if fails :shown_twice and is_in_calendar {
+    wall.showing == :only and any first: Moment {
+      any second: Moment {
+        first < second and @shows(first, wall) and @shows(second, wall)
+      }
+    }
+  }
+
+  claim if fails :not_a_time and 2 <= wall.year <= 9997 {
+    time.Date.of(wall.year, wall.month, wall.day) is none
+      or not (0 <= wall.hour < 24 and 0 <= wall.minute < 60)
+  }
+
+  claim never fails :unknown_zone
+
   date = time.Date.of(wall.year, wall.month, wall.day) else fail :not_a_time
   time_of_day = time.TimeOfDay.of(wall.hour, wall.minute, 0) else fail :not_a_time
   moment = match @rules.to_moment(zone.LocalTime { date, time: time_of_day }) {
@@ -65,6 +105,15 @@ export fn TimeZone.to_minute(self, wall: WallTime) -> Minute fails TimeProblem {
   // Some old offsets weren't whole minutes. Rounding up stays inside the minute that was shown.
   Minute.of(moment.seconds().ceil_div(60)) else fail :not_a_time
 }
+
+// Whether the clocks turn to `wall` at `moment`, going by the zone database's offsets.
+spec fn TimeZone.shows(self, moment: Moment, wall: WallTime) -> Bool {
+  time.Date.of(wall.year, wall.month, wall.day) is some(date)
+    and time.TimeOfDay.of(wall.hour, wall.minute, 0) is some(time_of_day)
+    and @rules.shows(moment, zone.LocalTime { date, time: time_of_day })
+}
+
+spec fn minute_of(moment: Moment) -> Int { moment.seconds().ceil_div(60) }
 
 // Returns what the clocks show at `minute`.
 export fn TimeZone.to_wall_time(self, minute: Minute) -> WallTime {
