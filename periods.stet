@@ -55,6 +55,8 @@ pub data Totals {
 }
 
 pub fn totals(samples: [Sample]) -> Totals {
+  claim are_totals_of(result, samples)
+
   Totals {
     asleep: minutes_of(samples, :asleep),
     free: minutes_of(samples, :free),
@@ -65,6 +67,23 @@ pub fn totals(samples: [Sample]) -> Totals {
     work: minutes_of(samples, :work),
     call_out: minutes_of(samples, :call_out),
   }
+}
+
+pub spec fn are_totals_of(t: Totals, samples: [Sample]) -> Bool {
+  t.asleep + t.free + t.winding_down + t.getting_ready + t.duty + t.travel + t.work + t.call_out
+      == samples.size
+    and every activity: Activity {
+      samples.count(sample => sample.activity == activity) == match activity {
+        :asleep => t.asleep
+        :free => t.free
+        :winding_down => t.winding_down
+        :getting_ready => t.getting_ready
+        :duty => t.duty
+        :travel => t.travel
+        :work => t.work
+        :call_out => t.call_out
+      }
+    }
 }
 
 fn minutes_of(samples: [Sample], activity: Activity) -> Int {

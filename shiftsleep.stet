@@ -8,7 +8,7 @@ import ./calendar { Minute, TimeZone }
 import ./clashes { Clash }
 import ./model { Settings }
 import ./periods { Period, Span, Totals }
-import ./roster { Commitment }
+import ./roster { Activity, Commitment }
 import ./worker { Sample }
 
 // What to simulate. The report covers the minutes from `start` up to but not including `end`.
@@ -51,6 +51,16 @@ export fn simulate(scenario: Scenario, zone: TimeZone, settings: Settings) -> Re
   // That's the most pressing of the demands on it, or rest if there are none.
   claim if succeeds { meets_demands(result.samples, scenario, lead_in: 0) }
 
+  // No rest or time off is lost to a commitment that isn't there, and no call-out goes unshown.
+  claim if succeeds {
+    every at, sample in result.samples {
+      is_accounted_for(sample.activity, scenario.commitments, scenario.start + at)
+    }
+  }
+
+  // The totals count each minute once, under its own activity.
+  claim if succeeds { periods.are_totals_of(result.minutes, result.samples) }
+
   // **No sleep during a commitment,** from getting up for it to winding down after it.
   claim if succeeds {
     every span in result.timeline {
@@ -72,15 +82,7 @@ export fn simulate(scenario: Scenario, zone: TimeZone, settings: Settings) -> Re
   // So a worker whom no commitment has lately disturbed is never put to bed under the full
   // threshold.
   claim if succeeds {
-    every at in 1..result.samples.size {
-      now = result.samples[at]
-      minute = scenario.start + at
-      if now.activity == :asleep and result.samples[at - 1].activity != :asleep {
-        now.sleepiness >= settings.fall_asleep_at or any c in scenario.commitments {
-          not is_clear_of(c, minute - settings.resume_within, minute)
-        }
-      }
-    }
+    early_sleeps_have_a_cause(result.samples, scenario, settings)
   }
 
   // **The body clock never jumps,** even when the wall clock does.
@@ -143,6 +145,7 @@ export fn simulate(scenario: Scenario, zone: TimeZone, settings: Settings) -> Re
   if commitments.find_where(c => c.end <= c.start) is some(index) { fail :empty_commitment(index) }
 
   var samples = whole_run(scenario, zone, settings)
+  proof wakings_have_a_cause(samples, scenario, settings)
   samples.remove_range(0, settings.lead_in)
   report = Report {
     timeline: periods.timeline(samples, start),
@@ -183,6 +186,33 @@ fn has_low_alertness(sample: Sample, settings: Settings) -> Bool {
 // Whether the time from `start` to `end` shares no minute with any part of a commitment.
 spec fn is_clear_of(c: Commitment, start: Int, end: Int) -> Bool {
   end <= c.start - c.travel_before - c.get_ready or c.end + c.travel_after + c.wind_down <= start
+}
+
+// A sleep that begins under the full threshold has a commitment in the `resume_within` minutes
+// before it.
+spec fn early_sleeps_have_a_cause(
+  samples: [Sample],
+  scenario: Scenario,
+  settings: Settings,
+) -> Bool {
+  every at in 1..samples.size {
+    minute = scenario.start + at
+    if samples[at].activity == :asleep and samples[at - 1].activity != :asleep {
+      samples[at].sleepiness >= settings.fall_asleep_at or any c in scenario.commitments {
+        not is_clear_of(c, minute - settings.resume_within, minute)
+      }
+    }
+  }
+}
+
+// Goes by the commitments' own fields, where `meets_demands` shares `Commitment.demand` with the
+// code.
+spec fn is_accounted_for(activity: Activity, commitments: [Commitment], minute: Int) -> Bool {
+  (activity is :asleep | :free) == every c in commitments { is_clear_of(c, minute, minute + 1) }
+    and (activity is :work | :call_out)
+      == any c in commitments { c.kind is :shift | :call_out and c.start <= minute < c.end }
+    and (activity == :call_out)
+      == any c in commitments { c.kind == :call_out and c.start <= minute < c.end }
 }
 
 // `samples` begins `lead_in` minutes before the scenario does.

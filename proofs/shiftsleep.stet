@@ -66,3 +66,11 @@ proof fn time_off_is_clear(time_off: [Period], samples: [Sample], scenario: Scen
     if shared < off.end { outranks(samples, scenario, shared - scenario.start, c) }
   }
 }
+
+// The minute at which the worker was woken is one that a commitment demanded.
+proof fn wakings_have_a_cause(run: [Sample], scenario: Scenario, settings: Settings) {
+  require settings.lead_in <= run.size, meets_demands(run, scenario, settings.lead_in)
+  require every at in 0..run.size { worker.sleeps_when_sleepy(run, at, settings) }
+
+  claim early_sleeps_have_a_cause(run[settings.lead_in..], scenario, settings)
+}
