@@ -15,6 +15,9 @@ compile() {
 compile hosts/c/api_test.c -o "$work/api_test"
 "$work/api_test"
 
+compile hosts/c/roster_file_test.c hosts/c/roster_file.c -o "$work/roster_file_test"
+"$work/roster_file_test" "$work/roster"
+
 compile hosts/c/compare.c hosts/c/roster_file.c -o "$work/compare"
 hosts/c/compare_test.sh "$work/compare"
 

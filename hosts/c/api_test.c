@@ -1,17 +1,8 @@
 // Tests what crosses between C and the library: records, failures, bad arguments and memory.
 #include <math.h>
-#include <stdio.h>
-#include <stdlib.h>
 #include <string.h>
+#include "expect.h"
 #include "shiftsleep.h"
-
-#define EXPECT(condition)                                                     \
-  do {                                                                        \
-    if (!(condition)) {                                                       \
-      fprintf(stderr, "%s:%d: failed: %s\n", __FILE__, __LINE__, #condition); \
-      exit(1);                                                                \
-    }                                                                         \
-  } while (0)
 
 static shiftsleep_TimeZone london;
 
