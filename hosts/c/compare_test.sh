@@ -43,6 +43,12 @@ refused "${head}set coffee 2" 'bad:3: unknown setting'
 refused "${head}set wake_at low" 'bad:3: expected a number'
 refused "${head}set wake_at 0.9" 'wake_at < resume_at'
 
+# Runs the program on a roster of the lines in $1.
+run() {
+  printf "$1\n" > "$work/roster"
+  "$compare" "$work/roster" > "$work/out"
+}
+
 # Expects the last output to have a line that matches $1.
 printed() { grep -qE "$1" "$work/out" || { echo "expected /$1/ in:"; cat "$work/out"; exit 1; }; }
 
@@ -56,11 +62,51 @@ if "$compare" examples/agreed.roster "$work/call" > "$work/out" 2>&1; then exit 
 printed "can't be compared"
 
 # A day of 23 hours has 69 cells, and one that's only partly in the period keeps its place.
-printf "${zone}period 2027-03-27T12:00 2027-03-29T00:20\n" > "$work/spring"
-"$compare" "$work/spring" > "$work/out"
+run "${zone}period 2027-03-27T12:00 2027-03-29T00:20"
 printed '^2027-03-27 {37}[.z]{36}$'
 printed '^2027-03-28 [.z]{69}$'
 printed '^2027-03-29 [.z]$'
+
+# Expects the last output to count and list exactly these quick returns, each as its start and length.
+quick_returns() {
+  printed "^Returns in under 11 hours +$#$"
+  sed -n 's/^Quick return *\(.*\) off,.*/\1/p' "$work/out" > "$work/listed"
+  for expected; do echo "$expected"; done | diff -u - "$work/listed"
+}
+
+# Prints a line for a commitment of kind $1, from $2 to $3 in 2027.
+line() { echo "$1 2027-$2 2027-$3 0 0 0 0"; }
+
+# Runs a roster with a shift that ends at $1, and a shift or another kind ($3) that starts at $2.
+off_between() {
+  run "${zone}period 2027-${1%T*}T00:00 2027-${2%T*}T23:00
+    $(line shift "${1%T*}T00:00" "$1")
+    $(line "${3:-shift}" "$2" "${2%T*}T23:00")"
+}
+
+# A return is quick up to a minute short of 11 real hours, whatever the clocks say.
+off_between 06-01T22:00 06-02T08:59;  quick_returns '2027-06-01 22:00  10h59'
+off_between 06-01T22:00 06-02T09:00;  quick_returns
+off_between 03-27T22:00 03-28T09:59;  quick_returns '2027-03-27 22:00  10h59'
+off_between 03-27T22:00 03-28T10:00;  quick_returns
+off_between 10-30T22:00 10-31T07:59;  quick_returns '2027-10-30 22:00  10h59'
+off_between 10-30T22:00 10-31T08:00;  quick_returns
+off_between 06-01T22:00 06-01T22:01 call_out;  quick_returns '2027-06-01 22:00  0h01'
+
+# A time that the clocks show twice is printed with the letter that it was given.
+off_between 10-31T01:30a 10-31T03:00;  quick_returns '2027-10-31 01:30a 2h30'
+off_between 10-31T01:30b 10-31T03:00;  quick_returns '2027-10-31 01:30b 1h30'
+
+# A journey and a duty are drawn and counted as themselves, by the local clocks, and neither ends time off.
+run "zone America/St_Johns\nperiod 2027-06-01T00:00 2027-06-02T00:00
+  $(line shift 06-01T00:00 06-01T09:00)
+  $(line travel 06-01T09:00 06-01T10:00)
+  $(line duty 06-01T10:00 06-01T12:00)
+  $(line shift 06-01T12:00 06-02T00:00)"
+printed '^2027-06-01 W{27}t{3}D{6}W{36}$'
+printed '^Travel +1h00$'
+printed '^Duties +2h00$'
+quick_returns '2027-06-01 09:00  3h00'
 
 # Eighty years of nights and calls, which is about all that its memory limit allows. There are 22,080
 # of each, and none is on a night when the clocks change.
