@@ -42,5 +42,6 @@
 - Periods are cut at the scenario's start and end, so one that touches either may really be longer.
 - Times are in the years 1 to 9998, and in one zone for each scenario. The zone database is built
   in, and `zone_database_version` gives its edition.
-- The C caller counts under 11 hours between any two shifts or call-outs as a quick return. It
-  refuses to compare periods of different lengths, and any that needs over 2 GB, or about 85 years.
+- The C caller counts under 11 hours between any two shifts or call-outs as a quick return, if all
+  of that time off is in the period. They're real hours, whatever the clocks do.
+- It refuses to compare periods of different lengths, and any that needs over 2 GB, or about 85 years.

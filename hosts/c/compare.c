@@ -62,9 +62,21 @@ static shiftsleep_Report simulate(const Roster *roster, shiftsleep_Heap *heap) {
   refuse(roster->path, roster->lines[result.failed.empty_commitment], "it has to end after it starts");
 }
 
-// Time off at either end of the period may go on beyond it, so it isn't known to be short.
+// Unlike the report, this can tell for a minute that's outside the period.
+static bool is_at_work(const Roster *roster, int64_t minute) {
+  for (size_t i = 0; i < roster->count; i++) {
+    const shiftsleep_Commitment *c = &roster->commitments[i];
+    bool is_work = c->kind == shiftsleep_Kind_shift || c->kind == shiftsleep_Kind_call_out;
+    if (is_work && c->start <= minute && minute < c->end) return true;
+  }
+  return false;
+}
+
+// Time off at either end of the period goes on beyond it, unless there's work just outside.
 static bool is_quick_return(const Roster *roster, const shiftsleep_Period *off) {
-  return off->start > roster->start && off->end < roster->end && off->end - off->start < QUICK_RETURN;
+  return off->end - off->start < QUICK_RETURN
+    && (off->start > roster->start || is_at_work(roster, off->start - 1))
+    && (off->end < roster->end || is_at_work(roster, off->end));
 }
 
 enum { CELL = 20 };  // minutes

@@ -93,6 +93,21 @@ off_between 10-30T22:00 10-31T07:59;  quick_returns '2027-10-30 22:00  10h59'
 off_between 10-30T22:00 10-31T08:00;  quick_returns
 off_between 06-01T22:00 06-01T22:01 call_out;  quick_returns '2027-06-01 22:00  0h01'
 
+# Runs a day with a shift in its middle, and commitments of kind $1 that end at $2 and start at $3.
+day_between() {
+  run "${zone}period 2027-06-02T00:00 2027-06-03T00:00
+    $(line "$1" 06-01T16:00 "$2")
+    $(line shift 06-02T08:00 06-02T15:00)
+    $(line "$1" "$3" 06-03T08:00)"
+}
+
+# A return counts if all of it is in the period, even if the work on one side isn't.
+for kind in shift call_out; do
+  day_between $kind 06-02T00:00 06-03T00:00;  quick_returns '2027-06-02 00:00  8h00' '2027-06-02 15:00  9h00'
+done
+day_between shift 06-01T23:59 06-03T00:01;  quick_returns
+day_between duty 06-02T00:00 06-03T00:00;  quick_returns
+
 # A time that the clocks show twice is printed with the letter that it was given.
 off_between 10-31T01:30a 10-31T03:00;  quick_returns '2027-10-31 01:30a 2h30'
 off_between 10-31T01:30b 10-31T03:00;  quick_returns '2027-10-31 01:30b 1h30'
