@@ -60,6 +60,8 @@ printed '^  at work +0h20$'
 
 if "$compare" examples/agreed.roster "$work/call" > "$work/out" 2>&1; then exit 1; fi
 printed "can't be compared"
+if "$compare" "$work/call" examples/agreed.roster > "$work/out" 2>&1; then exit 1; fi
+printed "can't be compared"
 
 # A day of 23 hours has 69 cells, and one that's only partly in the period keeps its place.
 run "${zone}period 2027-03-27T12:00 2027-03-29T00:20"
@@ -122,6 +124,20 @@ printed '^2027-06-01 W{27}t{3}D{6}W{36}$'
 printed '^Travel +1h00$'
 printed '^Duties +2h00$'
 quick_returns '2027-06-01 09:00  3h00'
+
+# Clashes add up, and low alertness is split by activity. With this setting, all of this day has it.
+run "${zone}period 2027-06-01T09:00 2027-06-01T21:00\nset low_alertness_below 1\nset rhythm_strength 0
+  $(line shift 06-01T09:00 06-01T15:00)
+  $(line call_out 06-01T14:50 06-01T15:30)
+  $(line travel 06-01T15:30 06-01T17:00)
+  $(line duty 06-01T16:35 06-01T21:00)"
+printed '^Clash +2027-06-01 09:00  line 5 loses 0h10, and 0h00 of its travel$'
+printed '^Clash +2027-06-01 16:35  line 8 loses 0h25, and 0h00 of its travel$'
+printed '^Lost to clashes +0h35$'
+printed '^Low alertness +2027-06-01 09:00  12h00, with 6h30 at work and 1h30 traveling$'
+printed '^Low alertness +12h00$'
+printed '^  at work +6h30$'
+printed '^  while traveling +1h30$'
 
 # Eighty years of nights and calls, which is about all that its memory limit allows. There are 22,080
 # of each, and none is on a night when the clocks change.
