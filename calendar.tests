@@ -78,3 +78,7 @@ test "the ends of the calendar read back from both sides of the date line" {
   minute = each(-1_035_593_280, 4_222_846_080)
   expect place.to_minute(place.to_wall_time(minute)) == minute
 }
+
+test "the zone database has an edition to cite" {
+  expect zone_database_version() == tzdata.version and zone_database_version().starts_with("20")
+}
