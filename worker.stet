@@ -47,6 +47,7 @@ pub fn live(
   var samples = List<Sample>()
   samples.reserve(planned.size)
   for done, demand in planned {
+    // The samples so far tell which state the worker is in.
     invariant (worker.state is :asleep(_)) == (done > 0 and samples[done - 1].activity == :asleep)
     invariant if worker.state is :woken(minute) {
       is_woken_at(samples, minute - start)
@@ -60,12 +61,14 @@ pub fn live(
       }
     }
 
-    invariant every at in 0..done { sleeps_when_sleepy(samples, at, settings) }
+    // The body clock is one step on from what the last sample shows.
     invariant if done > 0 {
       body_offset(samples[done - 1], start + done - 1, zone) is some(before)
         and body_clock.is_gradual(before, worker.clock.offset, settings)
     }
 
+    // Both rules hold so far.
+    invariant every at in 0..done { sleeps_when_sleepy(samples, at, settings) }
     invariant every at in 1..done {
       drifts_gradually(samples[at - 1], samples[at], start + at, zone, settings)
     }
