@@ -63,24 +63,44 @@ sleep clears nearly all the pressure. So a run of short nights shows more in the
 low alertness.
 
 ## What's proved
-For every scenario and all settings, when `simulate` returns a report:
+For every scenario, zone and choice of settings, when `simulate` returns a report:
 - The timeline runs from the scenario's first minute to its last with no gap or overlap, and agrees
-  with the sample for each minute.
-- No sleep and no period of rest overlaps any commitment, from getting ready to winding down. No
-  period of time off overlaps a shift or a call-out.
-- Sleep begins only when the reported sleepiness is at the threshold, or at the lower one soon after
-  being woken. A free worker who reaches the full threshold does fall asleep, and sleeps until rested
-  or needed. This leaves out the report's first minute. For its first `resume_within` minutes, it also
-  leaves out that they were woken, since that may have been before the report.
+  with the sample for each minute. The scenario's totals count each minute once, under its activity.
+- No sleep and no period of rest overlaps any commitment, from getting ready to winding down, and
+  every other minute is rest. Time off is exactly the minutes outside shifts and call-outs, and every
+  minute of a call-out is shown as one.
+- A free worker falls asleep exactly when their sleepiness is at the threshold, or at the lower one if
+  a commitment ended their last sleep within `resume_within` minutes. They sleep until rested or needed.
+  That holds from the first minute of the lead-in, so it covers the report's first minute too. It goes by
+  the sleepiness in the samples, and working that out is only tested.
+- From each minute to the next, the body clock moves no faster than the settings allow, even when the
+  clocks change. That's the body clock that a sample shows: the zone's offset less `body_clock_lag`, to
+  the nearest 24th of a second. Which way it moves, and its effect on sleepiness, are only tested.
 - The periods of rest, time off and low alertness cover exactly the minutes that qualify, and none is
-  cut in two.
+  cut in two. For low alertness, that goes by the alertness in the samples.
 
-It's also proved that `simulate` reports a failure exactly when the scenario or a commitment doesn't
-end after it starts, that one minute's step never moves the body clock faster than the settings
-allow, and that no index or integer in the library's own code goes out of range.
+`simulate` reports a failure exactly when the scenario or a commitment doesn't end after it starts.
+
+In the years 1 to 9998, `to_minute` never guesses. It returns a minute only if the clocks show that
+time, and if they show it twice, only the showing that was asked for. It refuses a real date and time only
+if the clocks skip it, or show it twice and no showing was chosen, or it's in the first or last of those
+years. `to_wall_time` gives the time of day by the same offset that the model uses. These proofs take
+the zone database's offsets as given, and rely on the claims of Stet's `zone` and `time` libraries.
+
+No index or integer in the library's own code goes out of range. The proofs are about calls that return,
+so they don't say that a call has enough memory.
+
+## What's checked at run time
+The ranges of the values that C passes in, and the order of the three thresholds, are checked on every
+call. So is the assumption that the body clock's target is a number, within a day of the wall clock.
 
 ## What's only tested
-The numbers for pressure, sleepiness, alertness and the body clock's lag, going back to sleep, which
-activity a committed minute gets, the totals and the clashes are compared with a separate plain model,
-on random rosters and settings across both changes of the clocks. Converting local times, the lead-in
-and the C programs have tests of their own. Whether the model fits real sleep is a question for the expert.
+These are compared with a separate plain model: the numbers for pressure, sleepiness, alertness and the
+body clock's lag; whether a committed minute outside work is travel, a duty, getting ready or winding down;
+the totals for each period and for low alertness; and the clashes. That's done on random rosters,
+settings and lead-ins, across ten changes of the clocks in nine zones. Some are behind UTC or off it by
+part of an hour, and one crosses the date line.
+
+The date and the showing that `to_wall_time` gives, the defaults and the C programs have tests of their
+own. Nothing in the C code is proved, including its count of quick returns. Whether the model fits real
+sleep is a question for the expert.
