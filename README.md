@@ -66,9 +66,9 @@ low alertness.
 For every scenario, zone and choice of settings, when `simulate` returns a report:
 - The timeline runs from the scenario's first minute to its last with no gap or overlap, and agrees
   with the sample for each minute. The scenario's totals count each minute once, under its activity.
-- No sleep and no period of rest overlaps any commitment, from getting ready to winding down, and
-  every other minute is rest. Time off is exactly the minutes outside shifts and call-outs, and every
-  minute of a call-out is shown as one.
+- No sleep and no period of rest overlaps any commitment, from getting ready to winding down. A
+  minute that no commitment claims is always rest. Time off is exactly the minutes outside shifts and
+  call-outs, and every minute of a call-out is shown as one.
 - A free worker falls asleep exactly when their sleepiness is at the threshold, or at the lower one if
   a commitment ended their last sleep within `resume_within` minutes. They sleep until rested or needed.
   That holds from the first minute of the lead-in, so it covers the report's first minute too. It goes by
@@ -82,9 +82,9 @@ For every scenario, zone and choice of settings, when `simulate` returns a repor
 `simulate` reports a failure exactly when the scenario or a commitment doesn't end after it starts.
 
 In the years 1 to 9998, `to_minute` never guesses. It returns a minute only if the clocks show that
-time, and if they show it twice, only the showing that was asked for. It refuses a real date and time only
-if the clocks skip it, or show it twice and no showing was chosen, or it's in the first or last of those
-years. `to_wall_time` gives the time of day by the same offset that the model uses. These proofs take
+time, and if they show it twice, only the showing that was asked for. Apart from the first and last of
+those years, it refuses a real time only if the clocks skip it, or show it twice and no showing was chosen.
+`to_wall_time` gives the time of day by the same offset that the model uses. These proofs take
 the zone database's offsets as given, and rely on the claims of Stet's `zone` and `time` libraries.
 
 No index or integer in the library's own code goes out of range. The proofs are about calls that return,
