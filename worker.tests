@@ -74,6 +74,12 @@ test "a call during the evening doesn't lower the threshold" {
   expect sleeps(lived([call(20 * 60, 10)], 1)) == sleeps(lived([], 1))
 }
 
+test "nor does a call in the very minute that the worker wakes, rested" {
+  night = Commitment { kind: :shift, start: 22 * 60, end: day + 9 * 60, wind_down: 60 }
+  commitments: List<Commitment> = each([night], [night, call(day + 14 * 60 + 23, 10)])
+  expect sleeps(lived(commitments, 3)) == "00:00-07:10 10:00-14:23 00:39-08:27"
+}
+
 test "a call isn't foreseen" {
   expect lived([call(120, 30)], 1)[..120] == lived([], 1)[..120]
 }
