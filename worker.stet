@@ -50,14 +50,14 @@ pub fn live(
     // The samples so far tell which state the worker is in.
     invariant (worker.state is :asleep(_)) == (done > 0 and samples[done - 1].activity == :asleep)
     invariant if worker.state is :woken(minute) {
-      is_woken_at(samples, minute - start)
+      is_woken_at(samples, minute - start, settings)
         and minute < start + done
         and is_awake_between(samples, minute - start, done)
     }
 
     invariant if worker.state is :awake {
       every woken in 0..done {
-        not (is_woken_at(samples, woken) and is_awake_between(samples, woken, done))
+        not (is_woken_at(samples, woken, settings) and is_awake_between(samples, woken, done))
       }
     }
 
@@ -87,11 +87,12 @@ pub spec fn keeps_to(demand: Activity, activity: Activity) -> Bool {
   if demand is :asleep | :free { activity is :asleep | :free } else { activity == demand }
 }
 
-// Whether a commitment cut a sleep short at this position.
-pub spec fn is_woken_at(samples: [Sample], at: Int) -> Bool {
+// Whether a commitment cut a sleep short at this position, before the worker was rested.
+pub spec fn is_woken_at(samples: [Sample], at: Int, settings: Settings) -> Bool {
   1 <= at < samples.size
     and samples[at - 1].activity == :asleep
     and samples[at].activity is not :asleep | :free
+    and samples[at].sleepiness > settings.wake_at
 }
 
 pub spec fn is_awake_between(samples: [Sample], from: Int, to: Int) -> Bool {
@@ -102,7 +103,7 @@ pub spec fn is_awake_between(samples: [Sample], from: Int, to: Int) -> Bool {
 // threshold.
 pub spec fn may_resume(samples: [Sample], at: Int, settings: Settings) -> Bool {
   any woken in at - settings.resume_within..at {
-    is_woken_at(samples, woken) and is_awake_between(samples, woken, at)
+    is_woken_at(samples, woken, settings) and is_awake_between(samples, woken, at)
   }
 }
 

@@ -196,3 +196,21 @@ test "so do any settings" (seed: u64, change: Change, lead_in: LeadIn, settings:
 test "every change of the clocks agrees with it, in the report or in the lead-in" {
   expect_agreement(1, each(Change.all), each(1000, 3000), Settings {})
 }
+
+// The plain model could share a mistake in the rule for sleep, so this doesn't go by it.
+test "duties that only take waking minutes change no sleep" (seed: u64, resume_within: u16) {
+  (zone, settings) = (TimeZone("UTC"), Settings { lead_in: 0, resume_within })
+  roster = random_roster(seed, 0)
+  scenario = Scenario { start: 0, end: days * 1440, commitments: roster }
+  idle = simulate(scenario, zone, settings)
+  var rng = random.new(seed), duties = List<Commitment>()
+  for span in idle.timeline.filter(span => span.activity == :free) {
+    inside = span.start + rng.below(span.end - span.start)
+    (start, end) = ([span.start, inside][rng.below(2)], [inside + 1, span.end][rng.below(2)])
+    duties.push(Commitment { kind: :duty, start, end })
+  }
+
+  busy = simulate(Scenario { ..scenario, commitments: roster + duties }, zone, settings)
+  expect busy.timeline.filter(span => span.activity == :asleep)
+    == idle.timeline.filter(span => span.activity == :asleep)
+}
