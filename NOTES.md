@@ -34,8 +34,8 @@
 - Being on standby isn't an activity, and doesn't disturb sleep until a call comes.
 - The worker never plans ahead. They don't go to bed early for an early shift, and may doze off a
   few minutes before they have to be up.
-- The lower threshold applies from the minute that a commitment ends a sleep. It lapses once the worker
-  has slept again and woken by themselves.
+- The lower threshold applies from the minute that a commitment ends a sleep, unless the worker is
+  rested by then. It lapses once they have slept again and woken by themselves.
 - A commitment has to last at least a minute, so a shorter call is entered as one minute.
 - The model first runs through a lead-in, of 28 days by default. Commitments count there too, but
   those before it or after the scenario's end have no effect, and only the scenario is reported.

@@ -70,7 +70,7 @@ For every scenario, zone and choice of settings, when `simulate` returns a repor
   minute that no commitment claims is always rest. Time off is exactly the minutes outside shifts and
   call-outs, and every minute of a call-out is shown as one.
 - A free worker falls asleep exactly when their sleepiness is at the threshold, or at the lower one if
-  a commitment ended their last sleep within `resume_within` minutes. They sleep until rested or needed.
+  a commitment cut their last sleep short within `resume_within` minutes. They sleep until rested or needed.
   That holds from the first minute of the lead-in, so it covers the report's first minute too. It goes by
   the sleepiness in the samples, and working that out is only tested.
 - From each minute to the next, the body clock moves no faster than the settings allow, even when the

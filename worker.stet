@@ -15,7 +15,8 @@ pub data Sample {
   body_clock_lag: F64,  // In minutes behind the wall clock.
 }
 
-// `asleep` holds the sleep's first minute, and `woken` the minute at which a commitment ended it.
+// `asleep` holds the sleep's first minute, and `woken` the minute at which a commitment cut it
+// short.
 type State = awake | asleep(RunMinute) | woken(RunMinute)
 
 type Worker { state: State, pressure: F64, grogginess: F64, clock: BodyClock }
@@ -99,7 +100,7 @@ pub spec fn is_awake_between(samples: [Sample], from: Int, to: Int) -> Bool {
   0 <= from and to <= samples.size and every at in from..to { samples[at].activity != :asleep }
 }
 
-// Whether a commitment ended the last sleep before `at`, and recently enough for the lower
+// Whether a commitment cut short the last sleep before `at`, and recently enough for the lower
 // threshold.
 pub spec fn may_resume(samples: [Sample], at: Int, settings: Settings) -> Bool {
   any woken in at - settings.resume_within..at {
@@ -189,8 +190,9 @@ fn next_state(
   settings: Settings,
 ) -> State {
   if state is :asleep(_) {
-    if not is_free { return :woken(minute) }
-    return if sleepiness > settings.wake_at { state } else { :awake }
+    needs_more = sleepiness > settings.wake_at
+    if not needs_more { return :awake }
+    return if is_free { state } else { :woken(minute) }
   }
 
   can_resume = state is :woken(woken_at) and minute - woken_at <= settings.resume_within

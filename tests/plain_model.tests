@@ -105,7 +105,7 @@ fn expect_minutes(report: Report, scenario: Scenario, change: Change, s: Setting
         weight = F64(slept) / F64(slept + s.sleep_memory)
         mid_sleep += weight
           * shorter_way(F64(minute.floor_mod(1440)) - F64(slept) / 2.0 - mid_sleep)
-        woken = if duty is none { none } else { minute }
+        woken = if wants_sleep { minute } else { none }
         slept = 0
       }
     }
