@@ -107,8 +107,15 @@ day_between() {
 for kind in shift call_out; do
   day_between $kind 06-02T00:00 06-03T00:00;  quick_returns '2027-06-02 00:00  8h00' '2027-06-02 15:00  9h00'
 done
-day_between shift 06-01T23:59 06-03T00:01;  quick_returns
 day_between duty 06-02T00:00 06-03T00:00;  quick_returns
+
+# One that crosses from one period to the next counts in the later one, at its full length.
+day_between shift 06-01T23:59 06-03T00:01;  quick_returns '2027-06-01 23:59  8h01'
+late_then_early='shift 2027-06-06T14:00 2027-06-06T22:00 40 45 45 60
+  shift 2027-06-07T06:00 2027-06-07T14:00 40 45 45 60'
+run "${zone}period 2027-05-31T00:00 2027-06-07T00:00\n$late_then_early";  quick_returns
+run "${zone}period 2027-06-07T00:00 2027-06-14T00:00\n$late_then_early";  quick_returns '2027-06-06 22:00  8h00'
+printed 'off, with 0h45 of travel and 4h35 of sleep since the period began$'
 
 # A time that the clocks show twice is printed with the letter that it was given.
 off_between 10-31T01:30a 10-31T03:00;  quick_returns '2027-10-31 01:30a 2h30'
