@@ -146,6 +146,14 @@ printed '^Low alertness +12h00$'
 printed '^  at work +6h30$'
 printed '^  while traveling +1h30$'
 
+# Drawn rosters have the figures that a plain count gives, wherever the period cuts them.
+for seed in $(seq 300); do
+  awk -v seed="$seed" -v roster="$work/roster" -f hosts/c/plain_figures.awk > "$work/expected"
+  "$compare" "$work/roster" > "$work/out"
+  grep -E '^(Quick return|Returns)' "$work/out" | sed 's/,.*//' | tr -s ' ' > "$work/found"
+  diff -u "$work/expected" "$work/found" || { echo "with seed $seed:"; cat "$work/roster"; exit 1; }
+done
+
 # Eighty years of nights and calls, which is about all that its memory limit allows. There are 22,080
 # of each, and none is on a night when the clocks change.
 awk 'BEGIN {
