@@ -44,6 +44,7 @@
 - Periods are cut at the scenario's start and end, so one that touches either may really be longer.
 - Times are in the years 1 to 9998, and in one zone for each scenario. The zone database is built
   in, and `zone_database_version` gives its edition.
-- The C caller counts under 11 hours between any two shifts or call-outs as a quick return, if all
-  of that time off is in the period. They're real hours, whatever the clocks do.
+- The C caller counts under 11 hours between any two shifts or call-outs as a quick return. They're
+  real hours, whatever the clocks do. A return counts in the period that has its last minute off. It's
+  listed at its full length, but with only the travel and sleep that are in that period.
 - It refuses to compare periods of different lengths, and any that needs over 2 GB, or about 85 years.

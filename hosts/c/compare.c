@@ -62,21 +62,34 @@ static shiftsleep_Report simulate(const Roster *roster, shiftsleep_Heap *heap) {
   refuse(roster->path, roster->lines[result.failed.empty_commitment], "it has to end after it starts");
 }
 
+static bool is_work(const shiftsleep_Commitment *c) {
+  return c->kind == shiftsleep_Kind_shift || c->kind == shiftsleep_Kind_call_out;
+}
+
 // Unlike the report, this can tell for a minute that's outside the period.
 static bool is_at_work(const Roster *roster, int64_t minute) {
   for (size_t i = 0; i < roster->count; i++) {
     const shiftsleep_Commitment *c = &roster->commitments[i];
-    bool is_work = c->kind == shiftsleep_Kind_shift || c->kind == shiftsleep_Kind_call_out;
-    if (is_work && c->start <= minute && minute < c->end) return true;
+    if (is_work(c) && c->start <= minute && minute < c->end) return true;
   }
   return false;
 }
 
-// Time off at either end of the period goes on beyond it, unless there's work just outside.
+// Returns when time off really began, which may be before the period, or INT64_MIN if no work came before it.
+static int64_t off_since(const Roster *roster, const shiftsleep_Period *off) {
+  if (off->start > roster->start) return off->start;
+
+  int64_t since = INT64_MIN;
+  for (size_t i = 0; i < roster->count; i++) {
+    const shiftsleep_Commitment *c = &roster->commitments[i];
+    if (is_work(c) && since < c->end && c->end <= off->start) since = c->end;
+  }
+  return since;
+}
+
+// A return belongs to the period that has its last minute off, so adjoining periods count it once.
 static bool is_quick_return(const Roster *roster, const shiftsleep_Period *off) {
-  return off->end - off->start < QUICK_RETURN
-    && (off->start > roster->start || is_at_work(roster, off->start - 1))
-    && (off->end < roster->end || is_at_work(roster, off->end));
+  return off_since(roster, off) > off->end - QUICK_RETURN && (off->end < roster->end || is_at_work(roster, off->end));
 }
 
 enum { CELL = 20 };  // minutes
@@ -119,8 +132,10 @@ static void print_findings(const Roster *roster, const shiftsleep_Report *report
   for (size_t i = 0; i < report->time_off.size; i++) {
     const shiftsleep_Period *off = &report->time_off.data[i];
     if (!is_quick_return(roster, off)) continue;
-    printf("Quick return   %s %s off, with %s of travel and %s of sleep\n", date_and_time(roster, off->start).text,
-           length(off->end - off->start).text, length(off->minutes.travel).text, length(off->minutes.asleep).text);
+    int64_t since = off_since(roster, off);
+    printf("Quick return   %s %s off, with %s of travel and %s of sleep%s\n", date_and_time(roster, since).text,
+           length(off->end - since).text, length(off->minutes.travel).text, length(off->minutes.asleep).text,
+           since < roster->start ? " since the period began" : "");
   }
 
   for (size_t i = 0; i < report->clashes.size; i++) {
