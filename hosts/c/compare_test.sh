@@ -146,6 +146,13 @@ printed '^Low alertness +12h00$'
 printed '^  at work +6h30$'
 printed '^  while traveling +1h30$'
 
+# Overlapping duties count once, whether they're kept or lost.
+duties="${head}$(line duty 10-30T08:00 10-30T09:00)\n$(line duty 10-30T08:15 10-30T09:15)"
+run "$duties"
+printed '^Duties +1h15$'
+run "$duties\n$(line shift 10-30T06:00 10-30T14:00)"
+printed '^Lost to clashes +1h15$'
+
 # Drawn rosters have the figures that a plain count gives, wherever the period cuts them.
 for seed in $(seq 300); do
   awk -v seed="$seed" -v roster="$work/roster" -f hosts/c/plain_figures.awk > "$work/expected"
