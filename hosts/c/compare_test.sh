@@ -157,7 +157,7 @@ printed '^Lost to clashes +1h15$'
 for seed in $(seq 300); do
   awk -v seed="$seed" -v roster="$work/roster" -f hosts/c/plain_figures.awk > "$work/expected"
   "$compare" "$work/roster" > "$work/out"
-  grep -E '^(Quick return|Returns)' "$work/out" | sed 's/,.*//' | tr -s ' ' > "$work/found"
+  grep -E '^(Quick return|Returns|Lost)' "$work/out" | sed 's/,.*//' | tr -s ' ' > "$work/found"
   diff -u "$work/expected" "$work/found" || { echo "with seed $seed:"; cat "$work/roster"; exit 1; }
 done
 

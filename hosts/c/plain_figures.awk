@@ -1,5 +1,5 @@
-# Draws a roster from `seed` into the file `roster`, and prints the quick returns that the caller
-# should find in it. It works them out a minute at a time. Minutes count from 1 June 2027, in UTC.
+# Draws a roster from `seed` into the file `roster`, and prints the quick returns and the lost time that
+# the caller should find. It works them out a minute at a time. Minutes count from 1 June 2027, in UTC.
 
 # This gives the same numbers in every awk.
 function below(n) { seed = (seed * 48271) % 2147483647; return seed % n }
@@ -40,6 +40,16 @@ function print_quick_returns(  minute, left, count) {
   print "Returns in under 11 hours", count + 0
 }
 
+# A minute goes to one of the things that are asked of it, and the others lose it.
+function print_lost(  minute, k, wanted, lost) {
+  for (minute = start; minute < end; minute++) {
+    wanted = 0
+    for (k in kinds) wanted += asked[kinds[k], minute]
+    if (wanted > 1) lost += wanted - 1
+  }
+  print "Lost to clashes", hours_of(lost)
+}
+
 BEGIN {
   split("duty travel shift call_out", kinds)
   start = 720 + near_hour(24)
@@ -47,4 +57,5 @@ BEGIN {
   print "zone UTC\nperiod", time_of(start, "T"), time_of(end, "T") > roster
   for (n = below(16); n > 0; n--) draw_commitment()
   print_quick_returns()
+  print_lost()
 }
