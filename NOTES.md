@@ -26,7 +26,8 @@
 ## Other rules that a user would notice
 - Where commitments overlap, the order is call-out, work, travel, duty, getting ready, winding down.
 - Two commitments that ask the same of a minute, such as overlapping shifts or journeys, count once
-  and don't clash. Nor is it a clash to lose time for getting ready or winding down.
+  and don't clash. If both lose it, each is listed as a clash, but the total lost counts it once.
+- It isn't a clash to lose time for getting ready or winding down.
 - Clashes go minute by minute, so the worker still gets ready for a duty that work then displaces.
 - Getting ready and winding down aren't rest. They're time off, as travel and duties are, even the
   journey to a call-out.

@@ -1,7 +1,7 @@
 // Finds what a roster makes impossible, such as a school run during a shift.
 
 import ./calendar { Minute }
-import ./roster { Commitment }
+import ./roster { Activity, Commitment }
 import ./worker { Sample }
 
 // A commitment that lost some of its time to a more pressing activity.
@@ -34,4 +34,24 @@ fn lost(commitment: Commitment, from: Int, to: Int, samples: [Sample], start: Mi
   }
 
   count
+}
+
+// Returns the minutes of duty, travel and work that went to something more pressing. Nothing
+// outranks a call-out.
+pub fn total_lost(commitments: [Commitment], samples: [Sample], start: Minute) -> Int {
+  lost_by(:duty, commitments, samples, start)
+    + lost_by(:travel, commitments, samples, start)
+    + lost_by(:work, commitments, samples, start)
+}
+
+// A minute counts once, however many commitments wanted it for this activity.
+fn lost_by(wanted: Activity, commitments: [Commitment], samples: [Sample], start: Minute) -> Size {
+  var is_lost = List.filled(samples.size, false)
+  for c in commitments {
+    for at in max(c.up_at() - start, 0)..min(c.free_at() - start, samples.size) {
+      if c.demand(start + at) == wanted and samples[at].activity != wanted { is_lost[at] = true }
+    }
+  }
+
+  is_lost.count(mark => mark)
 }

@@ -32,6 +32,9 @@ pub data Report {
   minutes: Totals,
   // Those of them that have low alertness.
   low_alertness_minutes: Totals,
+  // The minutes of duty, travel and work that the clashes cost. Commitments that ask the same of a
+  // minute count once, so this can be less than the sum of `clashes`.
+  lost_to_clashes: Int,
 }
 
 pub type Problem =
@@ -159,6 +162,7 @@ export fn simulate(scenario: Scenario, zone: TimeZone, settings: Settings) -> Re
     clashes: clashes.find(commitments, samples, start),
     minutes: periods.totals(samples),
     low_alertness_minutes: periods.totals(samples.filter(s => has_low_alertness(s, settings))),
+    lost_to_clashes: clashes.total_lost(commitments, samples, start),
     samples,
   }
 

@@ -161,6 +161,7 @@ static Figures figures_of(const Roster *roster, const shiftsleep_Report *report)
     [WORK] = all->work + all->call_out,
     [TRAVEL] = all->travel,
     [DUTIES] = all->duty,
+    [LOST] = report->lost_to_clashes,
     [LOW_AT_WORK] = low->work + low->call_out,
     [LOW_IN_TRAVEL] = low->travel,
   }};
@@ -171,9 +172,6 @@ static Figures figures_of(const Roster *roster, const shiftsleep_Report *report)
   }
   for (size_t i = 0; i < report->time_off.size; i++) {
     figures.of[QUICK_RETURNS] += is_quick_return(roster, &report->time_off.data[i]);
-  }
-  for (size_t i = 0; i < report->clashes.size; i++) {
-    figures.of[LOST] += report->clashes.data[i].minutes_lost + report->clashes.data[i].travel_lost;
   }
   for (size_t i = 0; i < report->low_alertness.size; i++) {
     figures.of[LOW] += report->low_alertness.data[i].end - report->low_alertness.data[i].start;
