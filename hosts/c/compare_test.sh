@@ -69,6 +69,11 @@ printed '^2027-03-27 {37}[.z]{36}$'
 printed '^2027-03-28 [.z]{69}$'
 printed '^2027-03-29 [.z]$'
 
+# These clocks went back from 00:01 to 23:01. The extra hour belongs to the day that had begun.
+run "zone America/St_Johns\nperiod 2010-11-06T00:00 2010-11-08T00:00"
+printed '^2010-11-06 [.z]{72}$'
+printed '^2010-11-07 [.z]{75}$'
+
 # Expects the last output to count and list exactly these quick returns, each as its start and length.
 quick_returns() {
   printed "^Returns in under 11 hours +$#$"
