@@ -48,4 +48,6 @@
 - The C caller counts under 11 hours between any two shifts or call-outs as a quick return. They're
   real hours, whatever the clocks do. A return counts in the period that has its last minute off. It's
   listed at its full length, but with only the travel and sleep that are in that period.
+- Its chart has one row for each date, in real time. So when the clocks change, that row is longer or
+  shorter, and the rest of it doesn't line up with the hours above.
 - It refuses to compare periods of different lengths, and any that needs over 2 GB, or about 85 years.

@@ -94,6 +94,12 @@ static bool is_quick_return(const Roster *roster, const shiftsleep_Period *off) 
 
 enum { CELL = 20 };  // minutes
 
+// Returns the local date as a number, which is greater for a later one.
+static int64_t date_at(const Roster *roster, int64_t minute) {
+  shiftsleep_WallTime wall = shiftsleep_TimeZone_to_wall_time(&roster->zone, minute);
+  return wall.year * 10000 + wall.month * 100 + wall.day;
+}
+
 // Draws the day that has `start` in it, and returns where the next begins. Cells are in real time, so
 // the row is longer or shorter when the clocks change. Each shows its most pressing activity, so
 // that a short call isn't hidden.
@@ -107,7 +113,10 @@ static int64_t print_day(const Roster *roster, const shiftsleep_Report *report, 
 
   shiftsleep_WallTime first = shiftsleep_TimeZone_to_wall_time(&roster->zone, start);
   int64_t midnight = start - first.hour * 60 - first.minute, end = start;
-  while (end < roster->end && shiftsleep_TimeZone_to_wall_time(&roster->zone, end).day == first.day) end++;
+
+  // The day goes on if the clocks go back across midnight.
+  int64_t date = date_at(roster, start);
+  while (end < roster->end && date_at(roster, end) <= date) end++;
 
   printf("%.10s ", date_and_time(roster, start).text);
   for (int64_t cell = midnight; cell < end; cell += CELL) {
