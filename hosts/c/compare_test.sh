@@ -35,6 +35,7 @@ refused "${head}shift 2027-10-30T09:00 2027-10-30T17:00 0 0 0" 'bad:3: the line 
 refused "${head}shift 2027-10-30T09:00 2027-10-30T17:00 0 0 0 0 0" 'bad:3: the line is too long'
 refused "${head}shift 2027-10-30T09:00 2027-10-30T17:00 0 -5 0 0" 'bad:3: expected a whole number'
 refused "${head}shift 2027-10-30T09:00 2027-10-30T17:00Z 0 0 0 0" 'bad:3: expected a time'
+refused "${head}shift 2027-10-30T-0:30 2027-10-30T17:00 0 0 0 0" 'bad:3: expected a time'
 refused "${head}shift 2027-02-30T09:00 2027-10-30T17:00 0 0 0 0" "bad:3: there's no such date"
 refused "${head}shift 2027-03-28T01:30 2027-03-28T09:00 0 0 0 0" 'bad:3: the clocks skipped'
 refused "${head}call_out 2027-10-31T01:30 2027-10-31T03:00 0 0 0 0" 'bad:3: the clocks showed that time twice'
