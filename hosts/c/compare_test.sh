@@ -44,6 +44,14 @@ refused "${head}set coffee 2" 'bad:3: unknown setting'
 refused "${head}set wake_at low" 'bad:3: expected a number'
 refused "${head}set wake_at 0.9" 'wake_at < resume_at'
 
+# A time is refused if any one of its characters is missing, or is something that can't be there.
+for place in $(seq 16); do
+  for wrong in '' + - . : T x a; do
+    time=$(echo 2027-10-30T10:30 | sed "s/./$wrong/$place")
+    [ "$time" = 2027-10-30T10:30 ] || refused "${head}shift $time 2027-10-30T17:00 0 0 0 0" 'bad:3: expected a time'
+  done
+done
+
 # Runs the program on a roster of the lines in $1.
 run() {
   printf "$1\n" > "$work/roster"
