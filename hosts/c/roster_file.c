@@ -1,4 +1,5 @@
 #include "roster_file.h"
+#include <ctype.h>
 #include <errno.h>
 #include <inttypes.h>
 #include <stdio.h>
@@ -45,6 +46,14 @@ static double read_real(const Reader *reader) {
   return number;
 }
 
+// Whether `word` has exactly this shape, in which a 0 stands for any digit.
+static bool has_shape(const char *word, const char *shape) {
+  for (; *shape; word++, shape++) {
+    if (*shape == '0' ? !isdigit((unsigned char)*word) : *word != *shape) return false;
+  }
+  return !*word;
+}
+
 static int64_t read_time(const Reader *reader) {
   static const char *const problems[] = {
     [shiftsleep_TimeProblem_not_a_time] = "there's no such date or time",
@@ -55,13 +64,11 @@ static int64_t read_time(const Reader *reader) {
   need(reader, reader->has_zone, "the zone has to come before any time");
   const char *word = next_word(reader);
   shiftsleep_WallTime wall = {0};
-  int size = 0;
-  sscanf(word, "%4" SCNd64 "-%2" SCNd64 "-%2" SCNd64 "T%2" SCNd64 ":%2" SCNd64 "%n",
-         &wall.year, &wall.month, &wall.day, &wall.hour, &wall.minute, &size);
-  if (!strcmp(word + size, "a")) wall.showing = shiftsleep_Showing_first;
-  if (!strcmp(word + size, "b")) wall.showing = shiftsleep_Showing_second;
-  need(reader, size == 16 && (!word[size] || wall.showing != shiftsleep_Showing_only),
-       "expected a time such as 2027-10-25T06:30");
+  if (has_shape(word, "0000-00-00T00:00a")) wall.showing = shiftsleep_Showing_first;
+  else if (has_shape(word, "0000-00-00T00:00b")) wall.showing = shiftsleep_Showing_second;
+  else need(reader, has_shape(word, "0000-00-00T00:00"), "expected a time such as 2027-10-25T06:30");
+  sscanf(word, "%" SCNd64 "-%" SCNd64 "-%" SCNd64 "T%" SCNd64 ":%" SCNd64,
+         &wall.year, &wall.month, &wall.day, &wall.hour, &wall.minute);
 
   shiftsleep_IntOrTimeProblem minute = shiftsleep_TimeZone_to_minute(&reader->roster.zone, &wall);
   if (minute.kind == shiftsleep_IntOrTimeProblem_failed) need(reader, false, problems[minute.failed]);
