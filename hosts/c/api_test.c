@@ -87,6 +87,22 @@ static void values_out_of_range_stop_only_the_call(void) {
   EXPECT(!stops(day, defaults, ""));
 }
 
+// Whether this many years fit in the memory that README.md gives: 23 MB for each, and 2 MB for the lead-in.
+static bool years_fit(int years, double low_alertness_below) {
+  shiftsleep_Scenario scenario = {.start = 0, .end = years * 365 * 1440};
+  shiftsleep_Settings settings = shiftsleep_default_settings();
+  settings.low_alertness_below = low_alertness_below;
+  shiftsleep_Heap heap = {.limit = (years * 23 + 2) * 1000000};
+  shiftsleep_ReportOrProblem result;
+  bool fits = shiftsleep_try_simulate(&heap, &scenario, &london, &settings, &result) == shiftsleep_RETURNED;
+  shiftsleep_free_heap(&heap);
+  return fits;
+}
+
+static void low_alertness_needs_no_more_memory(void) {
+  EXPECT(years_fit(1, 0.6));
+}
+
 int main(void) {
   shiftsleep_TimeZoneOrTimeProblem zone = shiftsleep_TimeZone_new((shiftsleep_Str){"Europe/London", 13});
   EXPECT(zone.kind == shiftsleep_TimeZoneOrTimeProblem_ok);
@@ -95,5 +111,6 @@ int main(void) {
   a_report_arrives_whole_and_is_freed();
   failures_say_what_is_wrong();
   values_out_of_range_stop_only_the_call();
+  low_alertness_needs_no_more_memory();
   shiftsleep_drop_TimeZone(&london);
 }
