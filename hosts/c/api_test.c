@@ -100,7 +100,10 @@ static bool years_fit(int years, double low_alertness_below) {
 }
 
 static void low_alertness_needs_no_more_memory(void) {
-  EXPECT(years_fit(1, 0.6));
+  for (int tenths = 0; tenths <= 10; tenths++) {
+    EXPECT(years_fit(1, tenths / 10.0));
+    EXPECT(years_fit(2, tenths / 10.0));
+  }
 }
 
 int main(void) {
