@@ -41,8 +41,8 @@ Start from [examples/one_night.c](examples/one_night.c). out/shiftsleep.h descri
 3. Call `shiftsleep_try_simulate`. Ranges are checked on every call, and a bad value stops it and
    loses what its heap holds, so give each report a heap of its own. Plain `shiftsleep_simulate` aborts instead.
 
-A report takes about 23 MB for each year that it covers, and a tenth of a second or so. Set the
-heap's `limit` if people type the dates.
+A report takes about 23 MB for each year of its lead-in and scenario, and a tenth of a second or so.
+Sleep or commitments that change every few minutes take more. Set the heap's `limit` if people type the dates.
 
 ## The model
 It's the two-process model of sleep. The defaults, in brackets, are illustrations and haven't been

@@ -57,15 +57,20 @@ pub data Totals {
 pub fn totals(samples: [Sample]) -> Totals {
   claim are_totals_of(result, samples)
 
+  totals_where(samples, _ => true)
+}
+
+// Totals some of the samples without copying them, since they're most of a report's memory.
+pub fn totals_where(samples: [Sample], counts: pure fn(Sample) -> Bool) -> Totals {
   Totals {
-    asleep: minutes_of(samples, :asleep),
-    free: minutes_of(samples, :free),
-    winding_down: minutes_of(samples, :winding_down),
-    getting_ready: minutes_of(samples, :getting_ready),
-    duty: minutes_of(samples, :duty),
-    travel: minutes_of(samples, :travel),
-    work: minutes_of(samples, :work),
-    call_out: minutes_of(samples, :call_out),
+    asleep: minutes_of(samples, :asleep, counts),
+    free: minutes_of(samples, :free, counts),
+    winding_down: minutes_of(samples, :winding_down, counts),
+    getting_ready: minutes_of(samples, :getting_ready, counts),
+    duty: minutes_of(samples, :duty, counts),
+    travel: minutes_of(samples, :travel, counts),
+    work: minutes_of(samples, :work, counts),
+    call_out: minutes_of(samples, :call_out, counts),
   }
 }
 
@@ -86,8 +91,8 @@ pub spec fn are_totals_of(t: Totals, samples: [Sample]) -> Bool {
     }
 }
 
-fn minutes_of(samples: [Sample], activity: Activity) -> Int {
-  samples.count(sample => sample.activity == activity)
+fn minutes_of(samples: [Sample], activity: Activity, counts: pure fn(Sample) -> Bool) -> Int {
+  samples.count(sample => sample.activity == activity and counts(sample))
 }
 
 // A stretch of time from `start` up to but not including `end`, and how it was spent. One that

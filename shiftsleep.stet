@@ -161,7 +161,7 @@ export fn simulate(scenario: Scenario, zone: TimeZone, settings: Settings) -> Re
     ),
     clashes: clashes.find(commitments, samples, start),
     minutes: periods.totals(samples),
-    low_alertness_minutes: periods.totals(samples.filter(s => has_low_alertness(s, settings))),
+    low_alertness_minutes: periods.totals_where(samples, s => has_low_alertness(s, settings)),
     lost_to_clashes: clashes.total_lost(commitments, samples, start),
     samples,
   }
