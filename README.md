@@ -65,7 +65,8 @@ low alertness.
 ## What's proved
 For every scenario, zone and choice of settings, when `simulate` returns a report:
 - The timeline runs from the scenario's first minute to its last with no gap or overlap, and agrees
-  with the sample for each minute. The scenario's totals count each minute once, under its activity.
+  with the sample for each minute. The totals for the scenario and for each period count each of its
+  minutes once, under that minute's activity.
 - No sleep and no period of rest overlaps any commitment, from getting ready to winding down. A
   minute that no commitment claims is always rest. Time off is exactly the minutes outside shifts and
   call-outs, and every minute of a call-out is shown as one.
@@ -97,7 +98,7 @@ call. So is the assumption that the body clock's target is a number, within a da
 ## What's only tested
 These are compared with a separate plain model: the numbers for pressure, sleepiness, alertness and the
 body clock's lag; whether a committed minute outside work is travel, a duty, getting ready or winding down;
-the totals for each period and for low alertness; and the clashes. That's done on random rosters,
+the scenario's total of low alertness; and the clashes. That's done on random rosters,
 settings and lead-ins, across ten changes of the clocks in nine zones. Some are behind UTC or off it by
 part of an hour, and one crosses the date line.
 

@@ -104,11 +104,13 @@ pub fn marked_periods(samples: [Sample], marks: [Bool], start: Minute) -> List<P
   require marks.size == samples.size
 
   claim are_periods_of(result, marks, start)
+  claim have_own_totals(result, samples, start)
 
   var periods = List<Period>(), at = 0
   while at < marks.size {
     // The minutes so far have their periods.
     invariant are_periods_of(periods, marks[..at], start)
+    invariant have_own_totals(periods, samples, start)
 
     // It never stops in the middle of a period.
     invariant at == 0 or at == marks.size or not marks[at - 1] or not marks[at]
@@ -141,4 +143,11 @@ pub spec fn are_periods_of(periods: [Period], marks: [Bool], start: Int) -> Bool
     and every at in 0..marks.size {
       not marks[at] or any period in periods { period.start <= start + at < period.end }
     }
+}
+
+pub spec fn have_own_totals(periods: [Period], samples: [Sample], start: Int) -> Bool {
+  every period in periods {
+    start <= period.start <= period.end <= start + samples.size
+      and are_totals_of(period.minutes, samples[period.start - start..period.end - start])
+  }
 }

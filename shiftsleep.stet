@@ -64,6 +64,13 @@ export fn simulate(scenario: Scenario, zone: TimeZone, settings: Settings) -> Re
   // The totals count each minute once, under its own activity.
   claim if succeeds { periods.are_totals_of(result.minutes, result.samples) }
 
+  // So do each period's, such as the sleep that a quick return leaves.
+  claim if succeeds {
+    periods.have_own_totals(result.rests, result.samples, scenario.start)
+      and periods.have_own_totals(result.time_off, result.samples, scenario.start)
+      and periods.have_own_totals(result.low_alertness, result.samples, scenario.start)
+  }
+
   // **No sleep during a commitment,** from getting up for it to winding down after it.
   claim if succeeds {
     every span in result.timeline {
