@@ -70,6 +70,8 @@ For every scenario, zone and choice of settings, when `simulate` returns a repor
 - No sleep and no period of rest overlaps any commitment, from getting ready to winding down. A
   minute that no commitment claims is always rest. Time off is exactly the minutes outside shifts and
   call-outs, and every minute of a call-out is shown as one.
+- Outside work, a minute is travel exactly when it's part of a journey. Failing that, it's a duty exactly
+  when one is under way.
 - A free worker falls asleep exactly when their sleepiness is at the threshold, or at the lower one if
   a commitment cut their last sleep short within `resume_within` minutes. They sleep until rested or needed.
   That holds from the first minute of the lead-in, so it covers the report's first minute too. It goes by
@@ -97,7 +99,7 @@ call. So is the assumption that the body clock's target is a number, within a da
 
 ## What's only tested
 These are compared with a separate plain model: the numbers for pressure, sleepiness, alertness and the
-body clock's lag; whether a committed minute outside work is travel, a duty, getting ready or winding down;
+body clock's lag; telling getting ready from winding down;
 the scenario's total of low alertness; and the clashes. That's done on random rosters,
 settings and lead-ins, across ten changes of the clocks in nine zones. Some are behind UTC or off it by
 part of an hour, and one crosses the date line.

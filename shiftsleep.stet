@@ -61,6 +61,13 @@ export fn simulate(scenario: Scenario, zone: TimeZone, settings: Settings) -> Re
     }
   }
 
+  // Outside work, no journey or duty goes unshown, and none is invented.
+  claim if succeeds {
+    every at, sample in result.samples {
+      shows_journeys_and_duties(sample.activity, scenario.commitments, scenario.start + at)
+    }
+  }
+
   // The totals count each minute once, under its own activity.
   claim if succeeds { periods.are_totals_of(result.minutes, result.samples) }
 
@@ -224,6 +231,25 @@ spec fn is_accounted_for(activity: Activity, commitments: [Commitment], minute: 
       == any c in commitments { c.kind is :shift | :call_out and c.start <= minute < c.end }
     and (activity == :call_out)
       == any c in commitments { c.kind == :call_out and c.start <= minute < c.end }
+}
+
+spec fn shows_journeys_and_duties(
+  activity: Activity,
+  commitments: [Commitment],
+  minute: Int,
+) -> Bool {
+  if activity is :work | :call_out { return true }
+  if any c in commitments { is_on_journey(c, minute) } { return activity == :travel }
+
+  activity != :travel
+    and (activity == :duty)
+      == any c in commitments { c.kind == :duty and c.start <= minute < c.end }
+}
+
+spec fn is_on_journey(c: Commitment, minute: Int) -> Bool {
+  c.start - c.travel_before <= minute < c.start
+    or (c.kind == :travel and c.start <= minute < c.end)
+    or c.end <= minute < c.end + c.travel_after
 }
 
 // `samples` begins `lead_in` minutes before the scenario does.
