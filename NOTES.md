@@ -12,6 +12,9 @@
 - **Is a worker who is woken "sleepy enough" to go back to bed?** With one threshold, a call at 02:00
   would keep them up until the next evening, which overstates the harm. So a second, lower threshold
   applies for a while after a sleep is cut short. Setting `resume_within` to 0 turns that off.
+- **Do rosters from before 1936 matter?** Some clock changes then cut a minute of the clocks in two.
+  `to_minute` goes by a time's first second, so that one minute may be refused as skipped, or taken as
+  shown only once. The alternative is to look at all 60 seconds.
 
 ## Rules that must always hold
 1. Every minute belongs to exactly one activity, including on nights when the clocks change.
@@ -43,7 +46,7 @@
 - Sleep begins and ends on whole minutes, so the routine that the lead-in settles into can differ by
   about two minutes with the time that it starts. Give rosters the same start to compare them exactly.
 - Periods are cut at the scenario's start and end, so one that touches either may really be longer.
-- Times are in the years 1 to 9998, and in one zone for each scenario. The zone database is built
+- Times are in the years 1 to 9998 by UTC, and in one zone for each scenario. The zone database is built
   in, and `zone_database_version` gives its edition.
 - The C caller counts under 11 hours between any two shifts or call-outs as a quick return. They're
   real hours, whatever the clocks do. A return counts in the period that has its last minute off. It's

@@ -87,8 +87,9 @@ For every scenario, zone and choice of settings, when `simulate` returns a repor
 In the years 1 to 9998, `to_minute` never guesses. It returns a minute only if the clocks show that
 time, and if they show it twice, only the showing that was asked for. Apart from the first and last of
 those years, it refuses a real time only if the clocks skip it, or show it twice and no showing was chosen.
-`to_wall_time` gives the time of day by the same offset that the model uses. These proofs take
-the zone database's offsets as given, and rely on the claims of Stet's `zone` and `time` libraries.
+A time here means its first second, and the result is rounded up to a whole minute of UTC. That matters only
+for old offsets with odd seconds. `to_wall_time` gives the time of day by the same offset that the model uses.
+These proofs take the zone database's offsets as given, and rely on the claims of Stet's `zone` and `time` libraries.
 
 No index or integer in the library's own code goes out of range. The proofs are about calls that return,
 so they don't say that a call has enough memory.

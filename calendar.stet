@@ -33,7 +33,7 @@ pub data WallTime {
 
 pub type TimeProblem =
   | unknown_zone
-  | not_a_time   // Such as 30 February, 24:00 or a year outside 1 to 9998.
+  | not_a_time   // Such as 30 February, 24:00 or a time outside the years 1 to 9998 in UTC.
   | skipped      // The clocks jumped forward over this time.
   | shown_twice  // The clocks showed this time twice, and `showing` was `only`.
 

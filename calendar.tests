@@ -68,6 +68,26 @@ test "every minute around a clock change has a wall time of its own" {
   for minute in start..start + 2880 { expect place.to_minute(place.to_wall_time(minute)) == minute }
 }
 
+// NOTES.md has a question about earlier changes, some of which cut a minute of the clocks in two.
+test "minutes read back at the edges of every zone's clock changes, from 1936 to 2040" {
+  (from, to) = (Moment.from_seconds(-1_073_001_600), Moment.from_seconds(2_208_988_800))
+  for name in tzdata.names() {
+    place = TimeZone(name)
+    var last = from
+    while place.rules.next_change(last) is some(change) and change < to {
+      at = change.seconds().floor_div(60)
+      jump = (place.offset_at(at + 1) - place.offset_at(at - 1)) / 60
+      for edge in [at - jump, at, at + jump] {
+        for minute in edge - 1..=edge + 1 {
+          expect place.to_minute(place.to_wall_time(minute)) == minute
+        }
+      }
+
+      last = change
+    }
+  }
+}
+
 test "any minute reads back from its wall time" (minute: Minute) {
   london = TimeZone("Europe/London")
   expect london.to_minute(london.to_wall_time(minute)) == minute
@@ -77,6 +97,12 @@ test "the ends of the calendar read back from both sides of the date line" {
   place = TimeZone(each("Pacific/Kiritimati", "Pacific/Pago_Pago"))
   minute = each(-1_035_593_280, 4_222_846_080)
   expect place.to_minute(place.to_wall_time(minute)) == minute
+}
+
+test "the calendar ends by UTC, and not by the local clocks" {
+  place = TimeZone("America/New_York")
+  expect place.to_minute(wall(9998, 12, 31, 19, 0)) == 4_222_846_080
+  expect place.to_minute(wall(9998, 12, 31, 19, 1)) fails :not_a_time
 }
 
 test "the zone database has an edition to cite" {
