@@ -12,6 +12,19 @@
 - **Is a worker who is woken "sleepy enough" to go back to bed?** With one threshold, a call at 02:00
   would keep them up until the next evening, which overstates the harm. So a second, lower threshold
   applies for a while after a sleep is cut short. Setting `resume_within` to 0 turns that off.
+- **Should `usual_mid_sleep` follow the other settings?** The expert has to keep it in step, or ordinary
+  sleep pulls the body clock. Moving only `low_point` two hours later moves sleep by over four. The
+  alternative is to work it out from a run with no commitments.
+- **Should rosters with different settings be compared?** The caller does so without a word, which suits
+  testing a setting, but hides a `set` line that one file lacks. It could refuse, or print the differences.
+- **Should a commitment that's outside the run be refused?** It's ignored, so one file can serve many
+  periods, but a shift with a mistyped year vanishes.
+- **Do two duties, or two journeys, at once clash?** The library knows no places, so it takes them to be
+  done together. A school run's journey during a commute is therefore no clash.
+- **Should a rest that the period cuts be measured in full?** "Longest continuous rest" counts only
+  what's in the period, and doesn't say when it was cut, as it is for both example rosters.
+- **Is every short gap between work a quick return?** The caller counts the break in a split shift, and
+  a phone call makes one quick return into two. It could count only gaps between working days.
 - **Do rosters from before 1936 matter?** Some clock changes then cut a minute of the clocks in two.
   `to_minute` goes by a time's first second, so that one minute may be refused as skipped, or taken as
   shown only once. The alternative is to look at all 60 seconds.
@@ -53,4 +66,5 @@
   listed at its full length, but with only the travel and sleep that are in that period.
 - Its chart has one row for each date, in real time. So when the clocks change, that row is longer or
   shorter, and the rest of it doesn't line up with the hours above.
-- It refuses to compare periods of different lengths, and any that needs over 2 GB, or about 85 years.
+- If a roster file sets something twice, the later line wins.
+- The caller refuses to compare periods of different lengths, and any that needs over 2 GB, or about 85 years.

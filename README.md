@@ -106,5 +106,5 @@ settings and lead-ins, across ten changes of the clocks in nine zones. Some are 
 part of an hour, and one crosses the date line.
 
 The date and the showing that `to_wall_time` gives, the defaults and the C programs have tests of their
-own. Nothing in the C code is proved, including its count of quick returns. Whether the model fits real
-sleep is a question for the expert.
+own. Nothing in the C code is proved. Its quick returns, and the total lost to clashes, are compared
+with a plain count on drawn rosters. Whether the model fits real sleep is a question for the expert.

@@ -44,7 +44,7 @@ pub data Settings {
   // The time on the body clock at which the rhythm makes the worker sleepiest.
   low_point: DayMinutes = 240,
   // The middle of an undisturbed sleep, on the wall clock. Sleep at other times pulls the body
-  // clock.
+  // clock, so change this too if other settings move that sleep.
   usual_mid_sleep: DayMinutes = 186,
   // How much of a lasting change in the time of sleep the body clock follows in the end. Daylight
   // and other people hold back the rest.
