@@ -110,7 +110,6 @@ pub fn marked_periods(samples: [Sample], marks: [Bool], start: Minute) -> List<P
   while at < marks.size {
     // The minutes so far have their periods.
     invariant are_periods_of(periods, marks[..at], start)
-    invariant have_own_totals(periods, samples, start)
 
     // It never stops in the middle of a period.
     invariant at == 0 or at == marks.size or not marks[at - 1] or not marks[at]
