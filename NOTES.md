@@ -1,33 +1,8 @@
 # Notes
 
 ## Open questions about the spec
-- **Which sleep model?** The spec names none. This is the two-process model, with a body clock that
-  follows recent sleep at a limited rate. Its settings are the expert's to choose, and the defaults
-  are only illustrations.
-- **What if commitments overlap?** A disputed roster may well collide with a school run, so it isn't
-  refused. The more pressing activity gets the minute, and the clash is reported.
-- **What is "continuous rest"?** It may mean time that's the worker's own, or all the time between
-  two spells of work. Which one counts is a legal conclusion, so both are reported, and a call-out
-  breaks both.
-- **Is a worker who is woken "sleepy enough" to go back to bed?** With one threshold, a call at 02:00
-  would keep them up until the next evening, which overstates the harm. So a second, lower threshold
-  applies for a while after a sleep is cut short. Setting `resume_within` to 0 turns that off.
-- **Should `usual_mid_sleep` follow the other settings?** The expert has to keep it in step, or ordinary
-  sleep pulls the body clock. Moving only `low_point` two hours later moves sleep by over four. The
-  alternative is to work it out from a run with no commitments.
-- **Should rosters with different settings be compared?** The caller does so without a word, which suits
-  testing a setting, but hides a `set` line that one file lacks. It could refuse, or print the differences.
-- **Should a commitment that's outside the run be refused?** It's ignored, so one file can serve many
-  periods, but a shift with a mistyped year vanishes.
-- **Do two duties, or two journeys, at once clash?** The library knows no places, so it takes them to be
-  done together. A school run's journey during a commute is therefore no clash.
-- **Should a rest that the period cuts be measured in full?** "Longest continuous rest" counts only
-  what's in the period, and doesn't say when it was cut, as it is for both example rosters.
 - **Is every short gap between work a quick return?** The caller counts the break in a split shift, and
   a phone call makes one quick return into two. It could count only gaps between working days.
-- **Do rosters from before 1936 matter?** Some clock changes then cut a minute of the clocks in two.
-  `to_minute` goes by a time's first second, so that one minute may be refused as skipped, or taken as
-  shown only once. The alternative is to look at all 60 seconds.
 
 ## Rules that must always hold
 1. Every minute belongs to exactly one activity, including on nights when the clocks change.
@@ -38,13 +13,19 @@
 5. The body clock never jumps. It moves no faster than the expert allows, even when the clocks change.
 6. The reported periods are exactly what the minutes show: none is left out, invented or cut in two.
 7. A time that the clocks skip or show twice is never guessed at.
+8. A comparison never hides a setting that differs, or a commitment that wasn't modeled.
 
 ## Other rules that a user would notice
-- Where commitments overlap, the order is call-out, work, travel, duty, getting ready, winding down.
+- Commitments that overlap aren't refused. The most pressing activity gets the minute, and the clash is
+  reported. The order is call-out, work, travel, duty, getting ready, winding down.
 - Two commitments that ask the same of a minute, such as overlapping shifts or journeys, count once
   and don't clash. If both lose it, each is listed as a clash, but the total lost counts it once.
+- The library knows no places, so two duties or two journeys at once are taken to be done together.
+  A school run's journey during a commute is no clash.
 - It isn't a clash to lose time for getting ready or winding down.
 - Clashes go minute by minute, so the worker still gets ready for a duty that work then displaces.
+- Both senses of "continuous rest" are reported, since which one counts is a legal conclusion. Rest is
+  the worker's own time, and time off is all the time between spells of work. A call-out breaks both.
 - Getting ready and winding down aren't rest. They're time off, as travel and duties are, even the
   journey to a call-out.
 - A call-out starts when its work does. The phone rings earlier by its `get_ready` and `travel_before`.
@@ -52,7 +33,8 @@
 - The worker never plans ahead. They don't go to bed early for an early shift, and may doze off a
   few minutes before they have to be up.
 - The lower threshold applies from the minute that a commitment ends a sleep, unless the worker is
-  rested by then. It lapses once they have slept again and woken by themselves.
+  rested by then. It lapses once they have slept again and woken by themselves. Setting `resume_within`
+  to 0 turns it off, and a call at 02:00 may then keep them up until the next evening.
 - A commitment has to last at least a minute, so a shorter call is entered as one minute.
 - The model first runs through a lead-in, of 28 days by default. Commitments count there too, but
   those before it or after the scenario's end have no effect, and only the scenario is reported.
@@ -61,10 +43,26 @@
 - Periods are cut at the scenario's start and end, so one that touches either may really be longer.
 - Times are in the years 1 to 9998 by UTC, and in one zone for each scenario. The zone database is built
   in, and `zone_database_version` gives its edition.
+- Before 1936, some clock changes cut a minute of the clocks in two. `to_minute` goes by a time's first
+  second, so that one minute may be refused as skipped, or taken as shown only once.
 - The C caller counts under 11 hours between any two shifts or call-outs as a quick return. They're
   real hours, whatever the clocks do. A return counts in the period that has its last minute off. It's
   listed at its full length, but with only the travel and sleep that are in that period.
 - Its chart has one row for each date, in real time. So when the clocks change, that row is longer or
   shorter, and the rest of it doesn't line up with the hours above.
 - If a roster file sets something twice, the later line wins.
+- `Settings that differ`, under the table, has a row for each setting that isn't the same number in all
+  the rosters. One that's left out has its default, and two different values are never printed alike.
+  Settings are what `set` can change, so the zone and the period's dates aren't among them.
+- `Not modeled` lists the lines of the commitments that have no minute, from getting ready to winding
+  down, in the period or its lead-in. Consecutive lines are joined into ranges.
+- The longest rest has a `+` if any rest of that length touches the period's start or end. A note
+  straight under the table then says what that means.
+- `usual_mid_sleep` is the expert's to set, and is never changed for them. To check it, the caller runs
+  a roster's settings in UTC for two days from midnight, with no commitments, no adaptation and a 28-day
+  lead-in. It takes the middle, rounded down, of the longest sleep that touches neither end, or the first
+  if they tie. `Check setting` warns if that's over 15 minutes from `usual_mid_sleep`, the shorter way
+  around the clock. There's no warning if there's no such sleep, or `adaptation_percent` is 0.
+- Under each roster's chart, `Check setting` comes first, then `Not modeled`, and then the other findings.
+  Neither is a refusal, nor are settings that differ, and the exit status stays 0.
 - The caller refuses to compare periods of different lengths, and any that needs over 2 GB, or about 85 years.
