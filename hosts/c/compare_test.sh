@@ -150,6 +150,18 @@ run "${zone}period 2027-05-31T00:00 2027-06-07T00:00\n$late_then_early";  quick_
 run "${zone}period 2027-06-07T00:00 2027-06-14T00:00\n$late_then_early";  quick_returns '2027-06-06 22:00  8h00'
 printed 'off, with 0h45 of travel and 4h35 of sleep since the period began$'
 
+# A phone call between a late shift and an early one leaves it one quick return.
+february="${zone}period 2027-02-01T00:00 2027-02-03T00:00\n"
+run "${february}shift 2027-02-01T14:00 2027-02-01T22:00 40 45 45 60
+  shift    2027-02-02T06:00 2027-02-02T14:00 40 45 45 60
+  call_out 2027-02-02T02:00 2027-02-02T02:10 0 0 0 20"
+printed '^Returns in under 11 hours +1$'
+
+# A week of split shifts has none.
+split_shift() { line shift "$1T07:00" "$1T11:00"; line shift "$1T15:00" "$1T20:00"; }
+run "${zone}period 2027-02-01T00:00 2027-02-08T00:00\n$(for day in 1 2 3 4 5; do split_shift 02-0$day; done)"
+quick_returns
+
 # A time that the clocks show twice is printed with the letter that it was given.
 off_between 10-31T01:30a 10-31T03:00;  quick_returns '2027-10-31 01:30a 2h30'
 off_between 10-31T01:30b 10-31T03:00;  quick_returns '2027-10-31 01:30b 1h30'
