@@ -198,12 +198,49 @@ printed '^Duties +1h15$'
 run "$duties\n$(line shift 10-30T06:00 10-30T14:00)"
 printed '^Lost to clashes +1h15$'
 
+# Draws a roster from seed $1, with the kinds in $2, and what a plain count expects of it.
+draw() {
+  drawn="seed $1 of $2"
+  awk -v seed="$1" -v mix="$2" -v roster="$work/roster" -f hosts/c/plain_figures.awk > "$work/expected"
+}
+
+# Expects what was found for the drawn roster to be what was expected.
+agrees() { diff -u "$work/expected" "$work/found" || { echo "with $drawn:"; cat "$work/roster"; exit 1; }; }
+
 # Drawn rosters have the figures that a plain count gives, wherever the period cuts them.
-for seed in $(seq 300); do
-  awk -v seed="$seed" -v roster="$work/roster" -f hosts/c/plain_figures.awk > "$work/expected"
-  "$compare" "$work/roster" > "$work/out"
-  grep -E '^(Quick return|Returns|Lost)' "$work/out" | sed 's/,.*//' | tr -s ' ' > "$work/found"
-  diff -u "$work/expected" "$work/found" || { echo "with seed $seed:"; cat "$work/roster"; exit 1; }
+mostly_shifts='shift shift shift call_out'
+for mix in 'duty travel shift call_out' "$mostly_shifts"; do
+  for seed in $(seq 300); do
+    draw "$seed" "$mix"
+    "$compare" "$work/roster" > "$work/out"
+    grep -E '^(Quick return|Cut by|Returns|Short gaps|Lost)' "$work/out" | sed 's/ and .*//' | tr -s ' ' > "$work/found"
+    agrees
+  done
+done
+
+# Edits the drawn roster by the sed script $1, and prints the start and length of the findings that match $2.
+findings_after() {
+  sed "$1" "$work/roster" > "$work/edited"
+  "$compare" "$work/edited" > "$work/out"
+  sed -En "s/,.*//; /^($2)/p" "$work/out"
+}
+
+for seed in $(seq 100); do
+  draw "$seed" "$mostly_shifts"
+
+  # Call-outs make no difference to the quick returns.
+  findings_after '/^call_out/d' 'Quick return|Returns' > "$work/expected"
+  findings_after '' 'Quick return|Returns' > "$work/found"
+  agrees
+
+  # The drawn period and those on either side of it list each gap once between them.
+  set -- $(grep '^period' "$work/roster")
+  gaps_in() { findings_after "s/^period.*/period $1 $2/" 'Quick return|Cut by'; }
+  gaps_in 2027-06-01T00:00 2027-06-05T00:00 > "$work/expected"
+  { gaps_in 2027-06-01T00:00 "$2"; gaps_in "$2" "$3"; gaps_in "$3" 2027-06-05T00:00; } > "$work/found"
+  sort -o "$work/expected" "$work/expected"
+  sort -o "$work/found" "$work/found"
+  agrees
 done
 
 # Eighty years of nights and calls, which is about all that its memory limit allows. There are 22,080

@@ -1,5 +1,6 @@
-# Draws a roster from `seed` into the file `roster`, and prints the quick returns and the lost time that
-# the caller should find. It works them out a minute at a time. Minutes count from 1 June 2027, in UTC.
+# Draws a roster from `seed` into the file `roster`, and prints the findings and figures that the caller
+# should give. It works them out a minute at a time. Minutes count from 1 June 2027, in UTC. Each
+# commitment's kind is one of the words in `mix`.
 
 # This gives the same numbers in every awk.
 function below(n) { seed = (seed * 48271) % 2147483647; return seed % n }
@@ -16,7 +17,7 @@ function hours_of(minutes) { return sprintf("%dh%02d", minutes / 60, minutes % 6
 function ask(kind, from, to) { while (from < to) asked[kind, from++] = 1 }
 
 function draw_commitment(  kind, from, to, there, back) {
-  kind = kinds[1 + below(4)]
+  kind = choices[1 + below(choice_count)]
   from = 120 + near_hour(60)
   to = from + near_hour(8)
   there = 30 * below(3)
@@ -27,17 +28,36 @@ function draw_commitment(  kind, from, to, there, back) {
   ask("travel", to, to + back)
 }
 
-# Finds every quick return in the whole roster, and keeps those whose last minute is in the period.
-function print_quick_returns(  minute, left, count) {
-  for (minute = 0; minute < 4 * 1440; minute++) {
-    if (!asked["shift", minute] && !asked["call_out", minute]) continue
-    if (left && left < minute && minute - left < 660 && start < minute && minute <= end) {
-      print "Quick return", time_of(left, " "), hours_of(minute - left), "off"
-      count++
-    }
-    left = minute + 1
+function is_shift(minute) { return asked["shift", minute] }
+function is_work(minute) { return is_shift(minute) || asked["call_out", minute] }
+
+# Lists a gap if its last minute is in the period, and returns whether it did.
+function list_gap(heading, from, to, what,  minute, travel) {
+  if (to - 1 < start || to - 1 >= end) return 0
+  for (minute = from; minute < to; minute++) travel += minute >= start && asked["travel", minute] && !is_work(minute)
+  print heading, time_of(from, " "), hours_of(to - from), what ", with", hours_of(travel), "of travel"
+  return 1
+}
+
+# Goes forward from the end of each shift in the whole roster. It never looks at a call-out.
+function list_quick_returns(  left, back, first, last, count) {
+  for (left = 1; left < 4 * 1440; left++) {
+    if (!is_shift(left - 1) || is_shift(left)) continue
+    for (back = left; back < left + 660 && !is_shift(back);) back++
+    for (first = left; is_shift(first - 1);) first--
+    for (last = back; is_shift(last);) last++
+    if (back - left < 660 && last - first > 780) count += list_gap("Quick return", left, back, "between shifts")
   }
-  print "Returns in under 11 hours", count + 0
+  return count + 0
+}
+
+function list_gaps_around_calls(  left, back, count) {
+  for (left = 1; left < 4 * 1440; left++) {
+    if (!is_work(left - 1) || is_work(left)) continue
+    for (back = left; back < left + 660 && !is_work(back);) back++
+    if (back - left < 660 && !(is_shift(left - 1) && is_shift(back))) count += list_gap("Cut by a call", left, back, "off")
+  }
+  return count + 0
 }
 
 # A minute goes to one of the things that are asked of it, and the others lose it.
@@ -52,10 +72,15 @@ function print_lost(  minute, k, wanted, lost) {
 
 BEGIN {
   split("duty travel shift call_out", kinds)
+  choice_count = split(mix, choices)
   start = 720 + near_hour(24)
   end = start + near_hour(30)
   print "zone UTC\nperiod", time_of(start, "T"), time_of(end, "T") > roster
   for (n = below(16); n > 0; n--) draw_commitment()
-  print_quick_returns()
+  print "set lead_in", near_hour(12) > roster
+  quick_returns = list_quick_returns()
+  gaps_around_calls = list_gaps_around_calls()
+  print "Returns in under 11 hours", quick_returns
+  print "Short gaps around calls", gaps_around_calls
   print_lost()
 }
