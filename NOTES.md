@@ -1,8 +1,7 @@
 # Notes
 
 ## Open questions about the spec
-- **Is every short gap between work a quick return?** The caller counts the break in a split shift, and
-  a phone call makes one quick return into two. It could count only gaps between working days.
+None.
 
 ## Rules that must always hold
 1. Every minute belongs to exactly one activity, including on nights when the clocks change.
@@ -14,6 +13,8 @@
 6. The reported periods are exactly what the minutes show: none is left out, invented or cut in two.
 7. A time that the clocks skip or show twice is never guessed at.
 8. A comparison never hides a setting that differs, or a commitment that wasn't modeled.
+9. Adding or removing a call-out never changes the number of quick returns.
+10. Two adjoining periods count each quick return, and each short gap around a call, once between them.
 
 ## Other rules that a user would notice
 - Commitments that overlap aren't refused. The most pressing activity gets the minute, and the clash is
@@ -45,9 +46,14 @@
   in, and `zone_database_version` gives its edition.
 - Before 1936, some clock changes cut a minute of the clocks in two. `to_minute` goes by a time's first
   second, so that one minute may be refused as skipped, or taken as shown only once.
-- The C caller counts under 11 hours between any two shifts or call-outs as a quick return. They're
-  real hours, whatever the clocks do. A return counts in the period that has its last minute off. It's
-  listed at its full length, but with only the travel and sleep that are in that period.
+- In the C caller, a quick return is under 11 hours from one shift's end to the next shift's start, unless
+  it's a split shift's break. Shifts that touch or overlap are one shift. All of these are real hours,
+  whatever the clocks do. A quick return's travel includes any to a call-out that's in it.
+- `Cut by a call` is time off of under 11 hours between two spells of work, without a shift at both ends.
+  A shift is at an end even if a call-out overlaps it there. So a call in a split shift's break gives two.
+- Both kinds of gap count in the period that has their last minute. They're listed at their full length,
+  but with only the travel and sleep that are in that period. They go by all the work in the file, even
+  what's `Not modeled`, so a period's file needs the shifts and call-outs on either side of it.
 - Its chart has one row for each date, in real time. So when the clocks change, that row is longer or
   shorter, and the rest of it doesn't line up with the hours above.
 - If a roster file sets something twice, the later line wins.

@@ -18,7 +18,13 @@ That prints [examples/comparison.txt](examples/comparison.txt), which has days l
     2027-10-29 zzC-zzzzttCCCCtt-zzzz+++DDt......zzz....................................
     z asleep  . free  + getting ready  - winding down  D duty  t travel  W work  C call-out
 
-    Quick return   2027-10-27 22:00  8h00 off, with 1h30 of travel and 4h50 of sleep
+    Quick return   2027-10-27 22:00  8h00 between shifts, with 1h30 of travel and 4h50 of sleep
+    Cut by a call  2027-10-28 14:00  10h40 off, with 0h45 of travel and 3h52 of sleep
+
+A quick return is under 11 hours between two shifts. If the two span 13 hours or less, from first start
+to last end, the gap is taken for a split shift's break, and isn't listed or counted. That's a rule of
+thumb, and not a legal test. Short gaps around call-outs are counted separately. [NOTES.md](NOTES.md)
+has the exact rules for each finding.
 
 A roster file has these lines, and `#` begins a comment. Times are local, as in `2027-10-25T06:30`.
 If the clocks show one twice, end it with `a` for the first or `b` for the second.
@@ -106,5 +112,8 @@ settings and lead-ins, across ten changes of the clocks in nine zones. Some are 
 part of an hour, and one crosses the date line.
 
 The date and the showing that `to_wall_time` gives, the defaults and the C programs have tests of their
-own. Nothing in the C code is proved. Its quick returns, and the total lost to clashes, are compared
-with a plain count on drawn rosters. Whether the model fits real sleep is a question for the expert.
+own. Nothing in the C code is proved. Its quick returns, short gaps around calls and total lost to
+clashes are compared with a plain count on drawn rosters. Drawn rosters also test that call-outs never
+change the quick returns, and that adjoining periods list each gap once.
+
+Whether the model fits real sleep is a question for the expert.

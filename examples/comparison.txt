@@ -28,10 +28,10 @@ Roster 2: examples/disputed.roster
 2027-11-02 zzzzzzzzzzzzzzzzzzzzzzzz................................................
 z asleep  . free  + getting ready  - winding down  D duty  t travel  W work  C call-out
 
-Quick return   2027-10-25 22:00  8h00 off, with 1h30 of travel and 4h50 of sleep
-Quick return   2027-10-27 22:00  8h00 off, with 1h30 of travel and 4h50 of sleep
-Quick return   2027-10-28 14:00  10h40 off, with 0h45 of travel and 3h52 of sleep
-Quick return   2027-10-29 00:50  2h40 off, with 0h35 of travel and 1h35 of sleep
+Quick return   2027-10-25 22:00  8h00 between shifts, with 1h30 of travel and 4h50 of sleep
+Quick return   2027-10-27 22:00  8h00 between shifts, with 1h30 of travel and 4h50 of sleep
+Cut by a call  2027-10-28 14:00  10h40 off, with 0h45 of travel and 3h52 of sleep
+Cut by a call  2027-10-29 00:50  2h40 off, with 0h35 of travel and 1h35 of sleep
 Clash          2027-10-28 08:00  line 18 loses 0h45, and 0h15 of its travel
 Low alertness  2027-10-26 04:35  0h02, with 0h00 at work and 0h00 traveling
 Low alertness  2027-10-27 23:31  0h14, with 0h00 at work and 0h00 traveling
@@ -46,7 +46,8 @@ Work and call-outs             41h00     42h10
 Travel                          8h15      9h10
 Duties                          2h15      1h30
 Longest continuous rest        64h15     64h15
-Returns in under 11 hours          0         4
+Returns in under 11 hours          0         2
+Short gaps around calls            0         2
 Lost to clashes                 0h00      1h00
 Low alertness                   8h47      8h50
   at work                       7h02      6h46

@@ -9,8 +9,11 @@
 static const size_t memory_limit = (size_t)2 << 30;
 
 // Which figures matter is for this tool to say, and not the library.
-enum { QUICK_RETURN = 11 * 60 };
-enum { SLEEP, WORK, TRAVEL, DUTIES, LONGEST_REST, QUICK_RETURNS, LOST, LOW, LOW_AT_WORK, LOW_IN_TRAVEL, FIGURES };
+enum { SHORT_GAP = 11 * 60, LONGEST_SPLIT_SHIFT = 13 * 60 };
+enum {
+  SLEEP, WORK, TRAVEL, DUTIES, LONGEST_REST, QUICK_RETURNS, GAPS_AROUND_CALLS, LOST, LOW, LOW_AT_WORK, LOW_IN_TRAVEL,
+  FIGURES
+};
 
 static const char *const figure_names[FIGURES] = {
   [SLEEP] = "Sleep",
@@ -19,6 +22,7 @@ static const char *const figure_names[FIGURES] = {
   [DUTIES] = "Duties",
   [LONGEST_REST] = "Longest continuous rest",
   [QUICK_RETURNS] = "Returns in under 11 hours",
+  [GAPS_AROUND_CALLS] = "Short gaps around calls",
   [LOST] = "Lost to clashes",
   [LOW] = "Low alertness",
   [LOW_AT_WORK] = "  at work",
@@ -62,34 +66,85 @@ static shiftsleep_Report simulate(const Roster *roster, shiftsleep_Heap *heap) {
   refuse(roster->path, roster->lines[result.failed.empty_commitment], "it has to end after it starts");
 }
 
-static bool is_work(const shiftsleep_Commitment *c) {
-  return c->kind == shiftsleep_Kind_shift || c->kind == shiftsleep_Kind_call_out;
+// The minutes from `start` up to but not including `end`.
+typedef struct { int64_t start, end; } Stretch;
+typedef struct { Stretch *data; size_t size; } Stretches;
+
+// Returns an empty list, with room for a stretch for each commitment.
+static Stretches new_stretches(const Roster *roster) {
+  Stretches stretches = {.data = calloc(roster->count + 1, sizeof(Stretch))};
+  if (!stretches.data) refuse(roster->path, 0, "out of memory");
+  return stretches;
 }
 
-// Unlike the report, this can tell for a minute that's outside the period.
-static bool is_at_work(const Roster *roster, int64_t minute) {
+static int by_start(const void *a, const void *b) {
+  const Stretch *first = a, *second = b;
+  return (first->start > second->start) - (first->start < second->start);
+}
+
+static bool is_shift(const shiftsleep_Commitment *c) { return c->kind == shiftsleep_Kind_shift; }
+static bool is_work(const shiftsleep_Commitment *c) { return is_shift(c) || c->kind == shiftsleep_Kind_call_out; }
+
+// Returns the chosen commitments in order, joined where they touch or overlap. Unlike the report, this
+// covers the time outside the period, and shows a shift that's under a call-out.
+static Stretches spells_of(const Roster *roster, bool is_chosen(const shiftsleep_Commitment *)) {
+  Stretches spells = new_stretches(roster);
+  size_t count = 0;
   for (size_t i = 0; i < roster->count; i++) {
     const shiftsleep_Commitment *c = &roster->commitments[i];
-    if (is_work(c) && c->start <= minute && minute < c->end) return true;
+    if (is_chosen(c)) spells.data[count++] = (Stretch){c->start, c->end};
   }
-  return false;
+  qsort(spells.data, count, sizeof(Stretch), by_start);
+
+  for (size_t i = 0; i < count; i++) {
+    Stretch next = spells.data[i], *last = spells.size ? &spells.data[spells.size - 1] : NULL;
+    if (!last || last->end < next.start) spells.data[spells.size++] = next;
+    else if (last->end < next.end) last->end = next.end;
+  }
+  return spells;
 }
 
-// Returns when time off really began, which may be before the period, or INT64_MIN if no work came before it.
-static int64_t off_since(const Roster *roster, const shiftsleep_Period *off) {
-  if (off->start > roster->start) return off->start;
-
-  int64_t since = INT64_MIN;
-  for (size_t i = 0; i < roster->count; i++) {
-    const shiftsleep_Commitment *c = &roster->commitments[i];
-    if (is_work(c) && since < c->end && c->end <= off->start) since = c->end;
-  }
-  return since;
+static int by_minute(const void *key, const void *item) {
+  const int64_t *minute = key;
+  const Stretch *spell = item;
+  return (*minute >= spell->end) - (*minute < spell->start);
 }
 
-// A return belongs to the period that has its last minute off, so adjoining periods count it once.
-static bool is_quick_return(const Roster *roster, const shiftsleep_Period *off) {
-  return off_since(roster, off) > off->end - QUICK_RETURN && (off->end < roster->end || is_at_work(roster, off->end));
+static bool covers(Stretches spells, int64_t minute) {
+  return bsearch(&minute, spells.data, spells.size, sizeof(Stretch), by_minute);
+}
+
+// A gap belongs to the period that has its last minute, so adjoining periods count it once.
+static bool is_short_gap_of(const Roster *roster, Stretch gap) {
+  return gap.end - gap.start < SHORT_GAP && roster->start < gap.end && gap.end <= roster->end;
+}
+
+typedef struct { Stretches quick_returns, around_calls; } Gaps;
+
+static Gaps find_gaps(const Roster *roster) {
+  Stretches shifts = spells_of(roster, is_shift), work = spells_of(roster, is_work);
+  Gaps gaps = {new_stretches(roster), new_stretches(roster)};
+
+  for (size_t i = 1; i < shifts.size; i++) {
+    Stretch before = shifts.data[i - 1], after = shifts.data[i], gap = {before.end, after.start};
+    bool is_split_shift = after.end - before.start <= LONGEST_SPLIT_SHIFT;
+    if (is_short_gap_of(roster, gap) && !is_split_shift) gaps.quick_returns.data[gaps.quick_returns.size++] = gap;
+  }
+
+  for (size_t i = 1; i < work.size; i++) {
+    Stretch gap = {work.data[i - 1].end, work.data[i].start};
+    bool is_between_shifts = covers(shifts, gap.start - 1) && covers(shifts, gap.end);
+    if (is_short_gap_of(roster, gap) && !is_between_shifts) gaps.around_calls.data[gaps.around_calls.size++] = gap;
+  }
+
+  free(shifts.data);
+  free(work.data);
+  return gaps;
+}
+
+static void free_gaps(Gaps *gaps) {
+  free(gaps->quick_returns.data);
+  free(gaps->around_calls.data);
 }
 
 enum { CELL = 20 };  // minutes
@@ -137,15 +192,28 @@ static void print_chart(const Roster *roster, const shiftsleep_Report *report) {
   puts("z asleep  . free  + getting ready  - winding down  D duty  t travel  W work  C call-out\n");
 }
 
-static void print_findings(const Roster *roster, const shiftsleep_Report *report) {
-  for (size_t i = 0; i < report->time_off.size; i++) {
-    const shiftsleep_Period *off = &report->time_off.data[i];
-    if (!is_quick_return(roster, off)) continue;
-    int64_t since = off_since(roster, off);
-    printf("Quick return   %s %s off, with %s of travel and %s of sleep%s\n", date_and_time(roster, since).text,
-           length(off->end - since).text, length(off->minutes.travel).text, length(off->minutes.asleep).text,
-           since < roster->start ? " since the period began" : "");
+// Lists each gap at its full length, but with only the travel and sleep that are in the period.
+static void print_gaps(const Roster *roster, const shiftsleep_Report *report, Stretches gaps, const char *heading,
+                       const char *description) {
+  for (size_t i = 0; i < gaps.size; i++) {
+    Stretch gap = gaps.data[i];
+    bool began_earlier = gap.start < roster->start;
+    int64_t travel = 0, sleep = 0;
+    for (int64_t minute = began_earlier ? roster->start : gap.start; minute < gap.end; minute++) {
+      shiftsleep_Activity activity = report->samples.data[minute - roster->start].activity;
+      travel += activity == shiftsleep_Activity_travel;
+      sleep += activity == shiftsleep_Activity_asleep;
+    }
+
+    printf("%-14s %s %s %s, with %s of travel and %s of sleep%s\n", heading, date_and_time(roster, gap.start).text,
+           length(gap.end - gap.start).text, description, length(travel).text, length(sleep).text,
+           began_earlier ? " since the period began" : "");
   }
+}
+
+static void print_findings(const Roster *roster, const shiftsleep_Report *report, const Gaps *gaps) {
+  print_gaps(roster, report, gaps->quick_returns, "Quick return", "between shifts");
+  print_gaps(roster, report, gaps->around_calls, "Cut by a call", "off");
 
   for (size_t i = 0; i < report->clashes.size; i++) {
     const shiftsleep_Clash *clash = &report->clashes.data[i];
@@ -163,13 +231,15 @@ static void print_findings(const Roster *roster, const shiftsleep_Report *report
   putchar('\n');
 }
 
-static Figures figures_of(const Roster *roster, const shiftsleep_Report *report) {
+static Figures figures_of(const shiftsleep_Report *report, const Gaps *gaps) {
   const shiftsleep_Totals *all = &report->minutes, *low = &report->low_alertness_minutes;
   Figures figures = {{
     [SLEEP] = all->asleep,
     [WORK] = all->work + all->call_out,
     [TRAVEL] = all->travel,
     [DUTIES] = all->duty,
+    [QUICK_RETURNS] = gaps->quick_returns.size,
+    [GAPS_AROUND_CALLS] = gaps->around_calls.size,
     [LOST] = report->lost_to_clashes,
     [LOW_AT_WORK] = low->work + low->call_out,
     [LOW_IN_TRAVEL] = low->travel,
@@ -178,9 +248,6 @@ static Figures figures_of(const Roster *roster, const shiftsleep_Report *report)
   for (size_t i = 0; i < report->rests.size; i++) {
     int64_t minutes = report->rests.data[i].end - report->rests.data[i].start;
     if (minutes > figures.of[LONGEST_REST]) figures.of[LONGEST_REST] = minutes;
-  }
-  for (size_t i = 0; i < report->time_off.size; i++) {
-    figures.of[QUICK_RETURNS] += is_quick_return(roster, &report->time_off.data[i]);
   }
   for (size_t i = 0; i < report->low_alertness.size; i++) {
     figures.of[LOW] += report->low_alertness.data[i].end - report->low_alertness.data[i].start;
@@ -196,7 +263,7 @@ static void print_comparison(const Figures *figures, int count) {
   for (int row = 0; row < FIGURES; row++) {
     printf("%-26s", figure_names[row]);
     for (int i = 0; i < count; i++) {
-      if (row == QUICK_RETURNS) printf(" %9" PRId64, figures[i].of[row]);
+      if (row == QUICK_RETURNS || row == GAPS_AROUND_CALLS) printf(" %9" PRId64, figures[i].of[row]);
       else printf(" %9s", length(figures[i].of[row]).text);
     }
     putchar('\n');
@@ -221,10 +288,12 @@ int main(int argc, char **argv) {
 
     shiftsleep_Heap heap = {.limit = memory_limit};
     shiftsleep_Report report = simulate(&roster, &heap);
+    Gaps gaps = find_gaps(&roster);
     printf("Roster %d: %s\n\n", i + 1, roster.path);
     print_chart(&roster, &report);
-    print_findings(&roster, &report);
-    figures[i] = figures_of(&roster, &report);
+    print_findings(&roster, &report, &gaps);
+    figures[i] = figures_of(&report, &gaps);
+    free_gaps(&gaps);
     shiftsleep_free_heap(&heap);
     free_roster(&roster);
   }
