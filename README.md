@@ -26,6 +26,8 @@ to last end, the gap is taken for a split shift's break, and isn't listed or cou
 thumb, and not a legal test. Short gaps around call-outs are counted separately. [NOTES.md](NOTES.md)
 has the exact rules for each finding.
 
+If the rosters' settings aren't all the same, `Settings that differ` lists them under the table.
+
 A roster file has these lines, and `#` begins a comment. Times are local, as in `2027-10-25T06:30`.
 If the clocks show one twice, end it with `a` for the first or `b` for the second.
 

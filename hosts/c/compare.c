@@ -1,4 +1,5 @@
 // Draws the modeled days of each roster file that it's given, and sets their totals side by side.
+#include <float.h>
 #include <inttypes.h>
 #include <stdio.h>
 #include <stdlib.h>
@@ -35,6 +36,18 @@ typedef struct { char text[32]; } Label;
 static Label length(int64_t minutes) {
   Label label;
   snprintf(label.text, sizeof label.text, "%" PRId64 "h%02d", minutes / 60, (int)(minutes % 60));
+  return label;
+}
+
+// Uses enough digits to read back as the same number, so different ones never look alike.
+static Label exact(double number) {
+  if (number == 0) return (Label){"0"};  // That includes -0.
+
+  Label label;
+  for (int digits = DBL_DIG; digits <= DBL_DECIMAL_DIG; digits++) {
+    snprintf(label.text, sizeof label.text, "%.*g", digits, number);
+    if (strtod(label.text, NULL) == number) break;
+  }
   return label;
 }
 
@@ -270,6 +283,33 @@ static void print_comparison(const Figures *figures, int count) {
   }
 }
 
+#define NAME(field, kind) #field,
+static const char *const setting_names[] = {EACH_SETTING(NAME)};
+#undef NAME
+
+// Every whole number that the library accepts is exact as a double.
+static double setting_value(const shiftsleep_Settings *settings, size_t row) {
+#define VALUE(field, kind) settings->field,
+  const double values[] = {EACH_SETTING(VALUE)};
+#undef VALUE
+  return values[row];
+}
+
+static void print_differing_settings(const shiftsleep_Settings *settings, int count) {
+  bool has_heading = false;
+  for (size_t row = 0; row < sizeof setting_names / sizeof *setting_names; row++) {
+    bool differs = false;
+    for (int i = 1; i < count; i++) differs |= setting_value(&settings[i], row) != setting_value(&settings[0], row);
+    if (!differs) continue;
+
+    if (!has_heading) puts("\nSettings that differ");
+    has_heading = true;
+    printf("%-26s", setting_names[row]);
+    for (int i = 0; i < count; i++) printf(" %9s", exact(setting_value(&settings[i], row)).text);
+    putchar('\n');
+  }
+}
+
 int main(int argc, char **argv) {
   int count = argc - 1;
   if (count < 1) {
@@ -278,6 +318,7 @@ int main(int argc, char **argv) {
   }
 
   Figures figures[count];
+  shiftsleep_Settings settings[count];
   int64_t minutes = 0;
   for (int i = 0; i < count; i++) {
     Roster roster = read_roster(argv[i + 1]);
@@ -293,12 +334,14 @@ int main(int argc, char **argv) {
     print_chart(&roster, &report);
     print_findings(&roster, &report, &gaps);
     figures[i] = figures_of(&report, &gaps);
+    settings[i] = roster.settings;
     free_gaps(&gaps);
     shiftsleep_free_heap(&heap);
     free_roster(&roster);
   }
 
   print_comparison(figures, count);
+  print_differing_settings(settings, count);
   puts("\nThis is a model of an imagined worker, and says nothing about any real person.");
   return fflush(stdout) != 0 || ferror(stdout);
 }

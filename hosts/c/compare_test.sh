@@ -228,6 +228,50 @@ printed '^Duties +1h15$'
 run "$duties\n$(line shift 10-30T06:00 10-30T14:00)"
 printed '^Lost to clashes +1h15$'
 
+# Compares copies of the agreed example, one for each argument, with that argument's lines added.
+agreed_with() {
+  rm -f "$work"/copy*
+  copies=0
+  for added; do
+    copies=$((copies + 1))
+    { cat examples/agreed.roster; printf "$added\n"; } > "$work/copy$copies"
+  done
+  "$compare" "$work"/copy* > "$work/out"
+}
+
+# Expects the last output to list exactly these rows of settings, and to have no heading if there are none.
+differing() {
+  sed -n '/^Settings that differ$/,/^$/p' "$work/out" | tr -s ' ' > "$work/listed"
+  if [ $# != 0 ]; then printf '%s\n' 'Settings that differ' "$@" ''; fi | diff -u - "$work/listed"
+}
+
+# Settings are compared as numbers, and one that's left out has its default.
+agreed_with '' 'set low_alertness_below 0.4\nset wake_at 0.170';  differing 'low_alertness_below 0.3 0.4'
+agreed_with '' 'set low_point 0240\nset wake_at 17e-2';           differing
+agreed_with 'set grogginess 0' 'set grogginess -0';               differing
+agreed_with 'set grogginess 0.1';                                 differing
+agreed_with '' 'set grogginess 0.1\nset grogginess 0.4';          differing
+
+# A row has every roster's value, whichever of them differs.
+agreed_with '' 'set grogginess -0' 'set pressure_rise 20';  differing 'pressure_rise 18.2 18.2 20' 'grogginess 0.4 0 0.4'
+
+# Values that differ look different, however close they are.
+for close in 0.3000001 0.3000000000000001 0.30000000000000004; do
+  agreed_with '' "set low_alertness_below $close";  differing "low_alertness_below 0.3 $close"
+done
+agreed_with 'set sleep_memory 5258439359' 'set sleep_memory 5258439360';  differing 'sleep_memory 5258439359 5258439360'
+
+# None of the library's settings is hidden.
+sed -En 's/^  ([a-z_]+): [A-Za-z]+ = (.*),$/\1 \2/p' model.stet > "$work/defaults"
+[ $(wc -l < "$work/defaults") = 18 ]
+while read -r name default; do
+  case $default in
+    *.*) changed=${default}1 ;;
+    *) default=$(($default)) changed=$((default + 1)) ;;
+  esac
+  agreed_with '' "set $name $changed";  differing "$name $default $changed"
+done < "$work/defaults"
+
 # Draws a roster from seed $1, with the kinds in $2, and what a plain count expects of it.
 draw() {
   drawn="seed $1 of $2"

@@ -96,25 +96,8 @@ static void read_period(Reader *reader) {
 
 static void read_setting(Reader *reader) {
   const char *name = next_word(reader);
-#define SETTING(field, read) if (!strcmp(name, #field)) { reader->roster.settings.field = read(reader); return; }
-  SETTING(lead_in, read_whole)
-  SETTING(starting_pressure, read_real)
-  SETTING(pressure_rise, read_real)
-  SETTING(pressure_fall, read_real)
-  SETTING(fall_asleep_at, read_real)
-  SETTING(wake_at, read_real)
-  SETTING(resume_at, read_real)
-  SETTING(resume_within, read_whole)
-  SETTING(grogginess, read_real)
-  SETTING(grogginess_fade, read_real)
-  SETTING(low_alertness_below, read_real)
-  SETTING(rhythm_strength, read_real)
-  SETTING(low_point, read_whole)
-  SETTING(usual_mid_sleep, read_whole)
-  SETTING(adaptation_percent, read_whole)
-  SETTING(sleep_memory, read_whole)
-  SETTING(max_delay_per_day, read_whole)
-  SETTING(max_advance_per_day, read_whole)
+#define SETTING(field, kind) if (!strcmp(name, #field)) { reader->roster.settings.field = read_##kind(reader); return; }
+  EACH_SETTING(SETTING)
 #undef SETTING
   need(reader, false, "unknown setting");
 }
