@@ -205,6 +205,29 @@ static void print_chart(const Roster *roster, const shiftsleep_Report *report) {
   puts("z asleep  . free  + getting ready  - winding down  D duty  t travel  W work  C call-out\n");
 }
 
+// Whether any of a commitment, from getting ready to winding down, is in the period or its lead-in.
+static bool is_modeled(const Roster *roster, const shiftsleep_Commitment *c) {
+  return c->start - c->travel_before - c->get_ready < roster->end &&
+         c->end + c->travel_after + c->wind_down > roster->start - roster->settings.lead_in;
+}
+
+static void print_not_modeled(const Roster *roster) {
+  bool has_any = false;
+  for (size_t i = 0; i < roster->count; i++) {
+    if (is_modeled(roster, &roster->commitments[i])) continue;
+
+    long first = roster->lines[i], last = first;
+    while (i + 1 < roster->count && roster->lines[i + 1] == last + 1 && !is_modeled(roster, &roster->commitments[i + 1])) {
+      last = roster->lines[++i];
+    }
+
+    printf("%s%ld", has_any ? ", " : "Not modeled    outside the period and lead-in: line ", first);
+    if (last > first) printf("-%ld", last);
+    has_any = true;
+  }
+  if (has_any) putchar('\n');
+}
+
 // Lists each gap at its full length, but with only the travel and sleep that are in the period.
 static void print_gaps(const Roster *roster, const shiftsleep_Report *report, Stretches gaps, const char *heading,
                        const char *description) {
@@ -225,6 +248,7 @@ static void print_gaps(const Roster *roster, const shiftsleep_Report *report, St
 }
 
 static void print_findings(const Roster *roster, const shiftsleep_Report *report, const Gaps *gaps) {
+  print_not_modeled(roster);
   print_gaps(roster, report, gaps->quick_returns, "Quick return", "between shifts");
   print_gaps(roster, report, gaps->around_calls, "Cut by a call", "off");
 

@@ -272,6 +272,31 @@ while read -r name default; do
   agreed_with '' "set $name $changed";  differing "$name $default $changed"
 done < "$work/defaults"
 
+# Expects the last output to list exactly the lines in $1 as not modeled, or to have no such finding.
+not_modeled() {
+  sed -n '/^Not modeled/p' "$work/out" > "$work/listed"
+  for lines; do echo "Not modeled    outside the period and lead-in: line $lines"; done | diff -u - "$work/listed"
+}
+
+# One minute of getting ready or winding down is enough to be modeled.
+run "${february}set lead_in 0
+  shift 2027-01-31T16:00 2027-02-01T00:00 0 0 0 0
+  duty  2027-01-31T23:00 2027-02-01T00:00 0 0 0 1
+  shift 2027-02-03T00:00 2027-02-03T08:00 0 0 0 0
+  duty  2028-02-02T08:00 2028-02-02T09:00 0 0 0 0
+  duty  2027-02-03T00:00 2027-02-03T01:00 1 0 0 0"
+not_modeled '4, 6-7'
+
+# The lead-in counts, as do journeys. By default it begins on 4 January.
+run "${february}travel 2027-01-03T22:00 2027-01-03T23:00 0 0 30 30";    not_modeled 3
+run "${february}travel 2027-01-03T22:00 2027-01-03T23:00 0 0 31 30";    not_modeled
+run "${february}call_out 2027-02-03T01:00 2027-02-03T02:00 30 30 0 0";  not_modeled 3
+run "${february}call_out 2027-02-03T01:00 2027-02-03T02:00 30 31 0 0";  not_modeled
+
+# A range has only commitments in it.
+mistyped='shift 2072-02-01T09:00 2072-02-01T17:00 0 0 0 0\n'
+run "$february$mistyped$mistyped$mistyped# A comment.\n$mistyped\n$mistyped$mistyped";  not_modeled '3-5, 7, 9-10'
+
 # Draws a roster from seed $1, with the kinds in $2, and what a plain count expects of it.
 draw() {
   drawn="seed $1 of $2"
@@ -287,7 +312,8 @@ for mix in 'duty travel shift call_out' "$mostly_shifts"; do
   for seed in $(seq 300); do
     draw "$seed" "$mix"
     "$compare" "$work/roster" > "$work/out"
-    grep -E '^(Quick return|Cut by|Returns|Short gaps|Lost)' "$work/out" | sed 's/ and .*//' | tr -s ' ' > "$work/found"
+    grep -E '^(Not modeled|Quick return|Cut by|Returns|Short gaps|Lost)' "$work/out" |
+      sed 's/ and [0-9h]* of sleep.*//' | tr -s ' ' > "$work/found"
     agrees
   done
 done

@@ -16,16 +16,31 @@ function hours_of(minutes) { return sprintf("%dh%02d", minutes / 60, minutes % 6
 
 function ask(kind, from, to) { while (from < to) asked[kind, from++] = 1 }
 
-function draw_commitment(  kind, from, to, there, back) {
+function draw_commitment(line,  kind, from, to, there, back, ready, wind_down, minute) {
   kind = choices[1 + below(choice_count)]
   from = 120 + near_hour(60)
   to = from + near_hour(8)
   there = 30 * below(3)
   back = 30 * below(3)
-  print kind, time_of(from, "T"), time_of(to, "T"), below(60), there, back, below(60) > roster
+  ready = below(60)
+  wind_down = below(60)
+  print kind, time_of(from, "T"), time_of(to, "T"), ready, there, back, wind_down > roster
+  for (minute = from - there - ready; minute < to + back + wind_down; minute++) has_minute[line, minute] = 1
   ask("travel", from - there, from)
   ask(kind, from, to)
   ask("travel", to, to + back)
+}
+
+function list_not_modeled(  line, minute, is_missed, listed) {
+  for (line = 3; line <= last_line; line++) {
+    is_missed[line] = 1
+    for (minute = start - lead_in; minute < end; minute++) if ((line, minute) in has_minute) is_missed[line] = 0
+  }
+  for (line = 3; line <= last_line; line++) {
+    if (is_missed[line] && !is_missed[line - 1]) listed = listed ", " line
+    else if (is_missed[line] && !is_missed[line + 1]) listed = listed "-" line
+  }
+  if (listed) print "Not modeled outside the period and lead-in: line", substr(listed, 3)
 }
 
 function is_shift(minute) { return asked["shift", minute] }
@@ -76,8 +91,11 @@ BEGIN {
   start = 720 + near_hour(24)
   end = start + near_hour(30)
   print "zone UTC\nperiod", time_of(start, "T"), time_of(end, "T") > roster
-  for (n = below(16); n > 0; n--) draw_commitment()
-  print "set lead_in", near_hour(12) > roster
+  last_line = 2 + below(16)
+  for (n = 3; n <= last_line; n++) draw_commitment(n)
+  lead_in = near_hour(12)
+  print "set lead_in", lead_in > roster
+  list_not_modeled()
   quick_returns = list_quick_returns()
   gaps_around_calls = list_gaps_around_calls()
   print "Returns in under 11 hours", quick_returns
