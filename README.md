@@ -28,6 +28,7 @@ has the exact rules for each finding.
 
 If the rosters' settings aren't all the same, `Settings that differ` lists them under the table.
 `Not modeled` lists the commitments that miss the period and its lead-in, such as one with a mistyped year.
+A `+` after the longest rest means that the period cuts it, so it may be longer.
 
 A roster file has these lines, and `#` begins a comment. Times are local, as in `2027-10-25T06:30`.
 If the clocks show one twice, end it with `a` for the first or `b` for the second.
@@ -116,7 +117,7 @@ part of an hour, and one crosses the date line.
 
 The date and the showing that `to_wall_time` gives, the defaults and the C programs have tests of their
 own. Nothing in the C code is proved. Its quick returns, short gaps around calls, commitments that
-weren't modeled and total lost to clashes are compared with a plain count on drawn rosters.
+weren't modeled, longest rest and total lost to clashes are compared with a plain count on drawn rosters.
 Drawn rosters also test that call-outs never change the quick returns, and that adjoining periods list
 each gap once.
 

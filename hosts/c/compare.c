@@ -30,7 +30,7 @@ static const char *const figure_names[FIGURES] = {
   [LOW_IN_TRAVEL] = "  while traveling",
 };
 
-typedef struct { int64_t of[FIGURES]; } Figures;
+typedef struct { int64_t of[FIGURES]; bool is_longest_rest_cut; } Figures;
 typedef struct { char text[32]; } Label;
 
 static Label length(int64_t minutes) {
@@ -268,9 +268,9 @@ static void print_findings(const Roster *roster, const shiftsleep_Report *report
   putchar('\n');
 }
 
-static Figures figures_of(const shiftsleep_Report *report, const Gaps *gaps) {
+static Figures figures_of(const Roster *roster, const shiftsleep_Report *report, const Gaps *gaps) {
   const shiftsleep_Totals *all = &report->minutes, *low = &report->low_alertness_minutes;
-  Figures figures = {{
+  Figures figures = {.of = {
     [SLEEP] = all->asleep,
     [WORK] = all->work + all->call_out,
     [TRAVEL] = all->travel,
@@ -285,6 +285,11 @@ static Figures figures_of(const shiftsleep_Report *report, const Gaps *gaps) {
   for (size_t i = 0; i < report->rests.size; i++) {
     int64_t minutes = report->rests.data[i].end - report->rests.data[i].start;
     if (minutes > figures.of[LONGEST_REST]) figures.of[LONGEST_REST] = minutes;
+  }
+  for (size_t i = 0; i < report->rests.size; i++) {
+    const shiftsleep_Period *rest = &report->rests.data[i];
+    bool is_cut = rest->start == roster->start || rest->end == roster->end;
+    if (is_cut && rest->end - rest->start == figures.of[LONGEST_REST]) figures.is_longest_rest_cut = true;
   }
   for (size_t i = 0; i < report->low_alertness.size; i++) {
     figures.of[LOW] += report->low_alertness.data[i].end - report->low_alertness.data[i].start;
@@ -301,10 +306,15 @@ static void print_comparison(const Figures *figures, int count) {
     printf("%-26s", figure_names[row]);
     for (int i = 0; i < count; i++) {
       if (row == QUICK_RETURNS || row == GAPS_AROUND_CALLS) printf(" %9" PRId64, figures[i].of[row]);
+      else if (row == LONGEST_REST && figures[i].is_longest_rest_cut) printf(" %8s+", length(figures[i].of[row]).text);
       else printf(" %9s", length(figures[i].of[row]).text);
     }
     putchar('\n');
   }
+
+  bool is_any_cut = false;
+  for (int i = 0; i < count; i++) is_any_cut |= figures[i].is_longest_rest_cut;
+  if (is_any_cut) puts("+ cut by the period, so it may be longer");
 }
 
 #define NAME(field, kind) #field,
@@ -357,7 +367,7 @@ int main(int argc, char **argv) {
     printf("Roster %d: %s\n\n", i + 1, roster.path);
     print_chart(&roster, &report);
     print_findings(&roster, &report, &gaps);
-    figures[i] = figures_of(&report, &gaps);
+    figures[i] = figures_of(&roster, &report, &gaps);
     settings[i] = roster.settings;
     free_gaps(&gaps);
     shiftsleep_free_heap(&heap);

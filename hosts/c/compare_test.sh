@@ -272,6 +272,27 @@ while read -r name default; do
   agreed_with '' "set $name $changed";  differing "$name $default $changed"
 done < "$work/defaults"
 
+# Expects the last output to give these longest rests, and the note straight under the table only if one has a +.
+longest_rest() {
+  { echo "Longest continuous rest $*"; case $* in *+*) echo '+ cut by the period, so it may be longer' ;; esac; } > "$work/wanted"
+  sed -n '/^Longest/p; /^  while traveling/{ n; /./p; }' "$work/out" | tr -s ' ' | diff -u "$work/wanted" -
+}
+
+# Runs 1 and 2 February with a duty from $1 to $2, and another from $3 to $4.
+two_duties() { run "$february$(line duty "$1" "$2")\n$(line duty "$3" "$4")"; }
+
+# Of rests that tie for longest, either may be the one that's cut. A shorter one doesn't matter.
+two_duties 02-01T03:00 02-01T04:00 02-02T00:00 02-02T04:00;  longest_rest 20h00+
+two_duties 02-01T03:00 02-01T04:00 02-02T00:00 02-02T04:01;  longest_rest 20h00
+two_duties 02-01T20:00 02-02T00:00 02-02T20:00 02-02T21:00;  longest_rest 20h00+
+two_duties 02-01T19:59 02-02T00:00 02-02T20:00 02-02T21:00;  longest_rest 20h00
+two_duties 02-01T00:00 02-02T00:00 02-02T00:00 02-03T00:00;  longest_rest 0h00
+run "$february";  longest_rest 48h00+
+
+# One roster with a + is enough for the note, which comes before the settings.
+last_day=$(line duty 11-02T23:00 11-03T00:00)
+agreed_with "$last_day" 'set grogginess 0' "$last_day";  longest_rest 63h15 64h15+ 63h15
+
 # Expects the last output to list exactly the lines in $1 as not modeled, or to have no such finding.
 not_modeled() {
   sed -n '/^Not modeled/p' "$work/out" > "$work/listed"
@@ -286,6 +307,7 @@ run "${february}set lead_in 0
   duty  2028-02-02T08:00 2028-02-02T09:00 0 0 0 0
   duty  2027-02-03T00:00 2027-02-03T01:00 1 0 0 0"
 not_modeled '4, 6-7'
+longest_rest 47h58
 
 # The lead-in counts, as do journeys. By default it begins on 4 January.
 run "${february}travel 2027-01-03T22:00 2027-01-03T23:00 0 0 30 30";    not_modeled 3
@@ -312,7 +334,7 @@ for mix in 'duty travel shift call_out' "$mostly_shifts"; do
   for seed in $(seq 300); do
     draw "$seed" "$mix"
     "$compare" "$work/roster" > "$work/out"
-    grep -E '^(Not modeled|Quick return|Cut by|Returns|Short gaps|Lost)' "$work/out" |
+    grep -E '^(Not modeled|Quick return|Cut by|Longest|Returns|Short gaps|Lost)' "$work/out" |
       sed 's/ and [0-9h]* of sleep.*//' | tr -s ' ' > "$work/found"
     agrees
   done

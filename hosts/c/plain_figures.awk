@@ -25,7 +25,7 @@ function draw_commitment(line,  kind, from, to, there, back, ready, wind_down, m
   ready = below(60)
   wind_down = below(60)
   print kind, time_of(from, "T"), time_of(to, "T"), ready, there, back, wind_down > roster
-  for (minute = from - there - ready; minute < to + back + wind_down; minute++) has_minute[line, minute] = 1
+  for (minute = from - there - ready; minute < to + back + wind_down; minute++) has_minute[line, minute] = is_taken[minute] = 1
   ask("travel", from - there, from)
   ask(kind, from, to)
   ask("travel", to, to + back)
@@ -75,6 +75,15 @@ function list_gaps_around_calls(  left, back, count) {
   return count + 0
 }
 
+function print_longest_rest(  minute, so_far, longest, first) {
+  for (minute = start; minute < end; minute++) {
+    so_far = is_taken[minute] ? 0 : so_far + 1
+    if (so_far > longest) longest = so_far
+    if (so_far == minute + 1 - start) first = so_far
+  }
+  print "Longest continuous rest", hours_of(longest) (longest && (longest == first || longest == so_far) ? "+" : "")
+}
+
 # A minute goes to one of the things that are asked of it, and the others lose it.
 function print_lost(  minute, k, wanted, lost) {
   for (minute = start; minute < end; minute++) {
@@ -98,6 +107,7 @@ BEGIN {
   list_not_modeled()
   quick_returns = list_quick_returns()
   gaps_around_calls = list_gaps_around_calls()
+  print_longest_rest()
   print "Returns in under 11 hours", quick_returns
   print "Short gaps around calls", gaps_around_calls
   print_lost()
