@@ -29,6 +29,7 @@ has the exact rules for each finding.
 If the rosters' settings aren't all the same, `Settings that differ` lists them under the table.
 `Not modeled` lists the commitments that miss the period and its lead-in, such as one with a mistyped year.
 A `+` after the longest rest means that the period cuts it, so it may be longer.
+`Check setting` warns that `usual_mid_sleep` is out of step with the other settings.
 
 A roster file has these lines, and `#` begins a comment. Times are local, as in `2027-10-25T06:30`.
 If the clocks show one twice, end it with `a` for the first or `b` for the second.
@@ -50,6 +51,13 @@ Start from [examples/one_night.c](examples/one_night.c). out/shiftsleep.h descri
 2. Change what you need in `shiftsleep_default_settings()`.
 3. Call `shiftsleep_try_simulate`. Ranges are checked on every call, and a bad value stops it and
    loses what its heap holds, so give each report a heap of its own. Plain `shiftsleep_simulate` aborts instead.
+
+**Keep `usual_mid_sleep` in step with the other settings.** The library doesn't check it, and a stale one
+distorts a change: moving only `low_point` by two hours moves sleep by four. To find its value, run your
+settings in UTC for two days from midnight, with no commitments, `adaptation_percent` 0 and a 28-day
+lead-in. Take the middle of the longest sleep that touches neither end, in minutes after midnight.
+`undisturbed_mid_sleep` in [compare.c](hosts/c/compare.c) does that, and the caller warns if the setting
+is over 15 minutes from it.
 
 A report takes about 23 MB for each year of its lead-in and scenario, and a tenth of a second or so.
 Sleep or commitments that change every few minutes take more. Set the heap's `limit` if people type the dates.
@@ -119,6 +127,7 @@ The date and the showing that `to_wall_time` gives, the defaults and the C progr
 own. Nothing in the C code is proved. Its quick returns, short gaps around calls, commitments that
 weren't modeled, longest rest and total lost to clashes are compared with a plain count on drawn rosters.
 Drawn rosters also test that call-outs never change the quick returns, and that adjoining periods list
-each gap once.
+each gap once. Each setting is tested to show when it differs. The check of `usual_mid_sleep` is tested
+on examples.
 
 Whether the model fits real sleep is a question for the expert.

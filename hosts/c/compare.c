@@ -205,6 +205,49 @@ static void print_chart(const Roster *roster, const shiftsleep_Report *report) {
   puts("z asleep  . free  + getting ready  - winding down  D duty  t travel  W work  C call-out\n");
 }
 
+enum { DAY = 24 * 60, MID_SLEEP_TOLERANCE = 15 };  // minutes
+
+// Returns the time of day at the middle of the sleep that a roster's settings give with no commitments
+// and no adaptation, or -1 if two days hold no whole sleep.
+static int64_t undisturbed_mid_sleep(const Roster *roster) {
+  Roster days_off = {
+    .path = roster->path,
+    .zone = shiftsleep_TimeZone_new((shiftsleep_Str){"UTC", 3}).ok,
+    .settings = roster->settings,
+    .start = 0,
+    .end = 2 * DAY,
+  };
+  days_off.settings.adaptation_percent = 0;
+  days_off.settings.lead_in = 28 * DAY;
+
+  shiftsleep_Heap heap = {.limit = memory_limit};
+  shiftsleep_Report report = simulate(&days_off, &heap);
+  int64_t longest = 0, middle = -1;
+  for (size_t i = 0; i < report.timeline.size; i++) {
+    const shiftsleep_Span *span = &report.timeline.data[i];
+    bool is_whole = days_off.start < span->start && span->end < days_off.end;
+    if (span->activity == shiftsleep_Activity_asleep && is_whole && span->end - span->start > longest) {
+      longest = span->end - span->start;
+      middle = (span->start + span->end) / 2 % DAY;
+    }
+  }
+  shiftsleep_free_heap(&heap);
+  free_roster(&days_off);
+  return middle;
+}
+
+// A `usual_mid_sleep` that's out of step with the other settings makes ordinary sleep pull the body clock.
+static void check_usual_mid_sleep(const Roster *roster) {
+  if (roster->settings.adaptation_percent == 0) return;
+  int64_t usual = roster->settings.usual_mid_sleep, found = undisturbed_mid_sleep(roster);
+  if (found < 0) return;
+
+  int64_t one_way = imaxabs(found - usual);
+  if (one_way > MID_SLEEP_TOLERANCE && DAY - one_way > MID_SLEEP_TOLERANCE) {
+    printf("Check setting  usual_mid_sleep is %" PRId64 ", but the other settings give %" PRId64 "\n", usual, found);
+  }
+}
+
 // Whether any of a commitment, from getting ready to winding down, is in the period or its lead-in.
 static bool is_modeled(const Roster *roster, const shiftsleep_Commitment *c) {
   return c->start - c->travel_before - c->get_ready < roster->end &&
@@ -248,6 +291,7 @@ static void print_gaps(const Roster *roster, const shiftsleep_Report *report, St
 }
 
 static void print_findings(const Roster *roster, const shiftsleep_Report *report, const Gaps *gaps) {
+  check_usual_mid_sleep(roster);
   print_not_modeled(roster);
   print_gaps(roster, report, gaps->quick_returns, "Quick return", "between shifts");
   print_gaps(roster, report, gaps->around_calls, "Cut by a call", "off");

@@ -319,6 +319,48 @@ run "${february}call_out 2027-02-03T01:00 2027-02-03T02:00 30 31 0 0";  not_mode
 mistyped='shift 2072-02-01T09:00 2072-02-01T17:00 0 0 0 0\n'
 run "$february$mistyped$mistyped$mistyped# A comment.\n$mistyped\n$mistyped$mistyped";  not_modeled '3-5, 7, 9-10'
 
+# Runs 1 and 2 February with the settings that are given, each as its name and value.
+with_settings() { run "$february$(printf 'set %s\n' "$@")"; }
+
+# Expects the last output to warn that usual_mid_sleep is $1 and not $2, or without them not to warn.
+warning() {
+  sed -n '/^Check setting/p' "$work/out" > "$work/listed"
+  if [ $# != 0 ]; then echo "Check setting  usual_mid_sleep is $1, but the other settings give $2"; fi | diff -u - "$work/listed"
+}
+
+# A stale usual_mid_sleep is warned of, but still used, so the worker sleeps from 03:01 to 11:10.
+with_settings 'low_point 360';  warning 186 306
+printed '^2027-02-01 \.{10}z{23}\.{39}$'
+printed '^Sleep +16h18$'
+
+# It may be 15 minutes out either way, even across midnight, and doesn't matter without adaptation.
+for usual in 291 306 321; do with_settings 'low_point 360' "usual_mid_sleep $usual";  warning; done
+for usual in 290 322; do with_settings 'low_point 360' "usual_mid_sleep $usual";  warning $usual 306; done
+for usual in 5 10; do with_settings 'low_point 50' "usual_mid_sleep $usual";  warning; done
+with_settings 'low_point 50' 'usual_mid_sleep 11';    warning 11 1435
+with_settings 'low_point 59' 'usual_mid_sleep 1430';  warning
+with_settings 'low_point 360' 'adaptation_percent 0';  warning
+
+# Which sleep is taken. The minutes of each were worked out apart from the library.
+with_settings 'pressure_rise 6' 'pressure_fall 2';                  warning 186 40    # The third, 1330 to 1631, is longest.
+with_settings 'pressure_rise 9' 'rhythm_strength 0';                warning 186 524   # Three tie, from 355 to 694 on.
+with_settings 'pressure_rise 8' 'pressure_fall 3' 'low_point 480';  warning 186 392   # A longer one touches the start.
+with_settings 'pressure_rise 8' 'pressure_fall 2' 'low_point 0';    warning 186 1317  # A longer one touches the end.
+with_settings 'rhythm_strength 0' 'wake_at 0';         warning  # The worker never wakes.
+with_settings 'rhythm_strength 0' 'fall_asleep_at 1';  warning  # They never sleep.
+
+# The roster's own zone, period, lead-in and commitments don't affect the check. Its findings come in this order.
+run "zone Asia/Kathmandu\nperiod 2027-06-01T09:00 2027-06-02T09:00
+  set low_point 360\nset lead_in 0\nset starting_pressure 1
+  $(line call_out 06-01T09:00 06-01T10:00)
+  $(line shift 06-01T14:00 06-01T22:00)
+  $(line shift 06-02T06:00 06-02T14:00)
+  $(line duty 06-02T08:00 06-02T09:00)
+  $(line duty 07-02T08:00 07-02T09:00)"
+warning 186 306
+sed '1,/^z asleep/d; /^Roster/,$d; /^$/d; s/  .*//' "$work/out" | uniq > "$work/listed"
+printf '%s\n' 'Check setting' 'Not modeled' 'Quick return' 'Cut by a call' Clash 'Low alertness' | diff -u - "$work/listed"
+
 # Draws a roster from seed $1, with the kinds in $2, and what a plain count expects of it.
 draw() {
   drawn="seed $1 of $2"
