@@ -38,7 +38,7 @@ None.
   to 0 turns it off, and a call at 02:00 may then keep them up until the next evening.
 - A commitment has to last at least a minute, so a shorter call is entered as one minute.
 - The model first runs through a lead-in, of 28 days by default. Commitments count there too, but
-  those before it or after the scenario's end have no effect, and only the scenario is reported.
+  those before it or after the scenario's end don't affect the model, and only the scenario is reported.
 - Sleep begins and ends on whole minutes, so the routine that the lead-in settles into can differ by
   about two minutes with the time that it starts. Give rosters the same start to compare them exactly.
 - Periods are cut at the scenario's start and end, so one that touches either may really be longer.
@@ -50,11 +50,12 @@ None.
   it's a split shift's break. Shifts that touch or overlap are one shift. All of these are real hours,
   whatever the clocks do. A quick return's travel includes any to a call-out that's in it.
 - `Cut by a call` is time off of under 11 hours between two spells of work, without a shift at both ends.
-  A shift is at an end even if a call-out overlaps it there. So a call in a split shift's break gives two.
+  So a call in the middle of a split shift's break gives two. A shift is at an end even if a call-out
+  overlaps it there.
 - Both kinds of gap count in the period that has their last minute. They're listed at their full length,
   but with only the travel and sleep that are in that period. They go by all the work in the file, even
   what's `Not modeled`, so a period's file needs the shifts and call-outs on either side of it.
-- Its chart has one row for each date, in real time. So when the clocks change, that row is longer or
+- The chart has one row for each date, in real time. So when the clocks change, that row is longer or
   shorter, and the rest of it doesn't line up with the hours above.
 - If a roster file sets something twice, the later line wins.
 - `Settings that differ`, under the table, has a row for each setting that isn't the same number in all
