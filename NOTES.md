@@ -1,7 +1,8 @@
 # Notes
 
 ## Open questions about the spec
-None.
+- Should `Work begun on short sleep` end in `?` for a spell that's known to be short by its 24 hours, but
+  whose 48 are unknown? The count is then certain. For now it does, since the row draws on both figures.
 
 ## Rules that must always hold
 1. Every minute belongs to exactly one activity, including on nights when the clocks change.
@@ -15,6 +16,9 @@ None.
 8. A comparison never hides a setting that differs, or a commitment that wasn't modeled.
 9. Adding or removing a call-out never changes the number of quick returns.
 10. Two adjoining periods count each quick return, and each short gap around a call, once between them.
+11. The debt and each spell's figures are exactly what the minutes show, lead-in included. An unknown is
+    never guessed.
+12. With `debt_effect` 0, the debt changes no other figure.
 
 ## Other rules that a user would notice
 - Commitments that overlap aren't refused. The most pressing activity gets the minute, and the clash is
@@ -41,6 +45,15 @@ None.
   those before it or after the scenario's end don't affect the model, and only the scenario is reported.
 - Sleep begins and ends on whole minutes, so the routine that the lead-in settles into can differ by
   about two minutes with the time that it starts. Give rosters the same start to compare them exactly.
+- As a minute begins, the debt is `debt_days` times `sleep_need`, less the sleep in that many days of 24
+  real hours just before it, and never under 0. Until the run has lasted that long, it goes by the whole
+  days that it has lasted. So there's none on the run's first day, and it can step up as a day is added.
+- A spell of work is listed only if its first minute is in the period. That goes by all the work that's
+  given, so one that began earlier is left out even with no lead-in.
+- `Awake by home` runs from the end of the last sleep, however short, to the first minute after the spell
+  that isn't travel. Any journey that runs straight on counts, even one to a duty or to more work.
+- Work or travel that ends just as the period does has reached its end. So such a spell has a `+`, and in
+  either case `Awake by home` is unknown.
 - Periods are cut at the scenario's start and end, so one that touches either may really be longer.
 - Times are in the years 1 to 9998 by UTC, and in one zone for each scenario. The zone database is built
   in, and `zone_database_version` gives its edition.
@@ -64,12 +77,19 @@ None.
 - `Not modeled` lists the lines of the commitments that have no minute, from getting ready to winding
   down, in the period or its lead-in. Consecutive lines are joined into ranges.
 - The longest rest has a `+` if any rest of that length touches the period's start or end. A note
-  straight under the table then says what that means.
+  straight under the table says what that means, or a spell's `+`. The note on `?` comes after it.
 - `usual_mid_sleep` is the expert's to set, and is never changed for them. To check it, the caller runs
   a roster's settings in UTC for two days from midnight, with no commitments, no adaptation and a 28-day
   lead-in. It takes the middle, rounded down, of the longest sleep that touches neither end, or the first
   if they tie. `Check setting` warns if that's over 15 minutes from `usual_mid_sleep`, the shorter way
   around the clock. There's no warning if there's no such sleep, or `adaptation_percent` is 0.
-- Under each roster's chart, `Check setting` comes first, then `Not modeled`, and then the other findings.
-  Neither is a refusal, nor are settings that differ, and the exit status stays 0.
+- If those two days have any debt, a second `Check setting` gives the greatest, even if
+  `adaptation_percent` or `debt_effect` is 0.
+- Under each roster's chart, `Check setting` comes first, then `Not modeled`, the other findings and the
+  spells. Neither of the first two is a refusal, nor are settings that differ, and the exit status stays 0.
+- Alertness is printed rounded down to hundredths. It can be under 0, and then -0.001 is `-0.01`.
+- `Lowest alertness at work` covers all the period's work, even a spell that began earlier. The other three
+  rows on spells go by those that are listed.
+- A row that draws on an unknown figure ends in `?`. That stands alone if `Longest awake by home` has no
+  known figure, but a count is always a figure, as in `0?`. Otherwise a greatest or lowest of nothing is `-`.
 - The caller refuses to compare periods of different lengths, and any that needs over 2 GB, or about 85 years.
