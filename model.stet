@@ -13,6 +13,8 @@ pub type DayMinutes = Int where 0 <= it < 1440
 
 pub type Percent = Int where 0 <= it <= 100
 
+pub type DebtDays = Int where 1 <= it <= 28
+
 // Sleepiness is sleep pressure plus the body's daily rhythm. With the defaults, a worker with no
 // commitments sleeps from about 23:00 to 07:10.
 pub data Settings {
@@ -55,6 +57,10 @@ pub data Settings {
   max_delay_per_day: DayMinutes = 90,
   // The most that it can move earlier.
   max_advance_per_day: DayMinutes = 60,
+  // The minutes of sleep that the worker needs a day. Getting less builds up a debt.
+  sleep_need: DayMinutes = 480,
+  // How many days the debt looks back over, each of 24 real hours.
+  debt_days: DebtDays = 7,
 } where wake_at < resume_at <= fall_asleep_at
 
 // Returns illustrative settings, for an expert to change.

@@ -3,11 +3,15 @@
 import ./body_clock { Angle, BodyClock, offset_from_seconds }
 import ./calendar { RunMinute, TimeZone }
 import ./model { Hours, Settings }
+import ./recent_sleep { SleepWindow }
 import ./roster { Activity }
 
 // One minute, with the model's readings as it begins.
 pub data Sample {
   activity: Activity,
+  // The minutes by which recent sleep falls short of `sleep_need`. An i32 fits in the padding after
+  // `activity`, where an Int would make a report a fifth larger.
+  debt: i32,
   pressure: F64,    // From 0 to 1.
   sleepiness: F64,  // Pressure plus the daily rhythm.
   // 1 less sleepiness and grogginess. During sleep, what it would be on being woken.
@@ -45,7 +49,7 @@ pub fn live(
     clock,
   }
 
-  var samples = List<Sample>()
+  var samples = List<Sample>(), window = SleepWindow()
   samples.reserve(planned.size)
   for done, demand in planned {
     // The samples so far tell which state the worker is in.
@@ -76,7 +80,9 @@ pub fn live(
 
     minute = start + done
     spec offset = worker.clock.offset
-    samples.push(worker.step(minute, demand, offset_from_seconds(zone.offset_at(minute)), settings))
+    wall = offset_from_seconds(zone.offset_at(minute))
+    debt = recent_sleep.debt_after(samples, edit window, settings)
+    samples.push(worker.step(minute, demand, wall, debt, settings))
     prove body_offset(samples[done], minute, zone) == offset
   }
 
@@ -151,6 +157,7 @@ fn Worker.step(
   minute: RunMinute,
   demand: Activity,
   wall: Angle,
+  debt: i32,
   settings: Settings,
 ) -> Sample {
   require if @state is :asleep(since) { since < minute }
@@ -162,6 +169,7 @@ fn Worker.step(
   is_asleep = next is :asleep(_)
   sample = Sample {
     activity: if is_asleep { :asleep } else if demand.is_rest() { :free } else { demand },
+    debt,
     pressure: @pressure,
     sleepiness,
     alertness: 1.0 - sleepiness - @grogginess,

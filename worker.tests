@@ -114,3 +114,25 @@ test "a week of nights delays the body clock, and days off bring it back" {
   expect samples[8 * day].body_clock_lag.round() == 202.0
   expect samples[20 * day].body_clock_lag.abs() < 10.0
 }
+
+fn debts(samples: [Sample]) -> List<i32> { samples.map(sample => sample.debt) }
+
+test "ordinary nights leave no debt" { expect debts(lived([], 3)).max() == 0 }
+
+test "a lost night is owed until it drops out of the days that are counted" {
+  lost = Commitment { kind: :duty, start: 22 * 60, end: day + 8 * 60 }
+  (debt_days, owed) = each((1, 480), (7, 7 * 480 - 6 * 489))
+  found = debts(lived([lost], 12, Settings { debt_days }))
+  expect found[lost.end] == owed
+  expect found[lost.start + debt_days * day] > 0
+  expect found[lost.end + (debt_days + 2) * day..].max() == 0
+}
+
+test "a young run owes only for its whole days, and the debt stops growing after debt_days" {
+  settings = Settings { sleep_need: 1439, debt_days: 28 }
+  found = debts(live(List.filled(30 * day, Activity.duty), 0, TimeZone("UTC"), settings))
+  expect found[..day].max() == 0
+  expect (found[day], found[2 * day - 1], found[2 * day]) == (1439, 1439, 2 * 1439)
+  expect (found[28 * day - 1], found[28 * day], found[29 * day])
+    == (27 * 1439, 28 * 1439, 28 * 1439)
+}

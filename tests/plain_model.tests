@@ -116,6 +116,29 @@ fn expect_minutes(report: Report, scenario: Scenario, change: Change, s: Setting
   }
 }
 
+// Entry n is the minutes slept in the first n of the run.
+fn sleep_so_far(report: Report) -> List<Int> {
+  var totals: List<Int> = [0]
+  for at, sample in report.samples {
+    totals.push(totals[at] + if sample.activity == :asleep { 1 } else { 0 })
+  }
+
+  totals
+}
+
+fn expect_debts(report: Report, s: Settings) {
+  slept = sleep_so_far(report)
+  for at, sample in report.samples {
+    var owed = 0
+    for back in 1..=s.debt_days {
+      from = at - back * 1440
+      if from >= 0 { owed += s.sleep_need - (slept[from + 1440] - slept[from]) }
+    }
+
+    expect sample.debt == max(owed, 0)
+  }
+}
+
 fn tally(activities: [Activity]) -> List<Int> {
   Activity.all.map(a => activities.count(b => b == a))
 }
@@ -165,6 +188,7 @@ fn expect_agreement(seed: u64, change: Change, lead_in: LeadIn, given: Settings)
   scenario = Scenario { start, end: start + days * 1440, commitments: roster }
   report = simulate(scenario, zone, settings)
   expect_minutes(report, scenario, change, settings)
+  expect_debts(report, settings)
   expect_totals(report, scenario, settings)
   expect_clashes(report, scenario)
 
@@ -195,6 +219,12 @@ test "so do any settings" (seed: u64, change: Change, lead_in: LeadIn, settings:
 
 test "every change of the clocks agrees with it, in the report or in the lead-in" {
   expect_agreement(1, each(Change.all), each(1000, 3000), Settings {})
+}
+
+// The run has to outlast `debt_days` for sleep to drop out of the debt.
+test "so does a debt that looks back over only some of the days" {
+  settings = Settings { debt_days: each(1..days), sleep_need: each(480, 700) }
+  expect_agreement(each(1, 2, 3), :london_spring, 3000, settings)
 }
 
 // The plain model could share a mistake in the rule for sleep, so this doesn't go by it.

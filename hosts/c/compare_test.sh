@@ -43,6 +43,9 @@ refused "${head}\ncall_out 2027-10-31T01:10b 2027-10-31T01:50a 0 0 0 0" 'bad:4: 
 refused "${head}set coffee 2" 'bad:3: unknown setting'
 refused "${head}set wake_at low" 'bad:3: expected a number'
 refused "${head}set wake_at 0.9" 'wake_at < resume_at'
+refused "${head}set sleep_need 1440" 'out of range'
+refused "${head}set debt_days 0" 'out of range'
+refused "${head}set debt_days 29" 'out of range'
 
 # A time is refused if any one of its characters is missing, or is something that can't be there.
 for place in $(seq 16); do
@@ -263,7 +266,7 @@ agreed_with 'set sleep_memory 5258439359' 'set sleep_memory 5258439360';  differ
 
 # None of the library's settings is hidden.
 sed -En 's/^  ([a-z_]+): [A-Za-z]+ = (.*),$/\1 \2/p' model.stet > "$work/defaults"
-[ $(wc -l < "$work/defaults") = 18 ]
+[ $(wc -l < "$work/defaults") = 20 ]
 while read -r name default; do
   case $default in
     *.*) changed=${default}1 ;;

@@ -22,7 +22,9 @@
   DO(adaptation_percent, whole)  \
   DO(sleep_memory, whole)        \
   DO(max_delay_per_day, whole)   \
-  DO(max_advance_per_day, whole)
+  DO(max_advance_per_day, whole) \
+  DO(sleep_need, whole)          \
+  DO(debt_days, whole)
 
 typedef struct {
   const char *path;
