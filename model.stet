@@ -15,8 +15,8 @@ pub type Percent = Int where 0 <= it <= 100
 
 pub type DebtDays = Int where 1 <= it <= 28
 
-// Sleepiness is sleep pressure plus the body's daily rhythm. With the defaults, a worker with no
-// commitments sleeps from about 23:00 to 07:10.
+// Sleepiness is sleep pressure plus the body's daily rhythm and the effect of any sleep debt. With
+// the defaults, a worker with no commitments sleeps from about 23:00 to 07:10.
 pub data Settings {
   // How long the model runs before the report starts, so that it has settled into a routine.
   // Commitments in that time count as usual.
@@ -61,6 +61,8 @@ pub data Settings {
   sleep_need: DayMinutes = 480,
   // How many days the debt looks back over, each of 24 real hours.
   debt_days: DebtDays = 7,
+  // How much each hour of debt adds to sleepiness.
+  debt_effect: Level = 0.01,
 } where wake_at < resume_at <= fall_asleep_at
 
 // Returns illustrative settings, for an expert to change.

@@ -7,5 +7,5 @@ test "callers get the defaults that README.md and NOTES.md give" {
   expect (s.fall_asleep_at, s.wake_at, s.resume_at, s.resume_within) == (0.65, 0.17, 0.3, 4 * 60)
   expect (s.adaptation_percent, s.max_delay_per_day, s.max_advance_per_day) == (50, 90, 60)
   expect (s.grogginess, s.grogginess_fade, s.low_alertness_below) == (0.4, 0.5, 0.3)
-  expect (s.sleep_need, s.debt_days) == (8 * 60, 7)
+  expect (s.sleep_need, s.debt_days, s.debt_effect) == (8 * 60, 7, 0.01)
 }

@@ -13,7 +13,7 @@ pub data Sample {
   // `activity`, where an Int would make a report a fifth larger.
   debt: i32,
   pressure: F64,    // From 0 to 1.
-  sleepiness: F64,  // Pressure plus the daily rhythm.
+  sleepiness: F64,  // Pressure plus the daily rhythm and the debt's effect.
   // 1 less sleepiness and grogginess. During sleep, what it would be on being woken.
   alertness: F64,
   body_clock_lag: F64,  // In minutes behind the wall clock.
@@ -164,7 +164,7 @@ fn Worker.step(
 
   claim body_clock.is_gradual(old @clock.offset, @clock.offset, settings)
 
-  sleepiness = @pressure + @clock.rhythm(minute, settings)
+  sleepiness = @pressure + @clock.rhythm(minute, settings) + settings.debt_effect * F64(debt) / 60.0
   next = next_state(@state, minute, demand.is_rest(), sleepiness, settings)
   is_asleep = next is :asleep(_)
   sample = Sample {

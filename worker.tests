@@ -1,6 +1,7 @@
 import ./roster { Commitment, plan }
 
 const defaults = Settings {}
+const ignoring_debt = Settings { debt_effect: 0.0 }
 const day = 1440
 
 // Minute 0 is a midnight that follows four free weeks, in a place whose clocks never change.
@@ -55,7 +56,7 @@ test "after a short call in the night the worker goes back to sleep" {
 }
 
 test "after a call near morning they aren't sleepy enough, and stay up" {
-  expect sleeps(lived([call(360, 10)], 1)) == "00:00-06:00 22:15-00:00"
+  expect sleeps(lived([call(360, 10)], 1, ignoring_debt)) == "00:00-06:00 22:15-00:00"
 }
 
 test "the lower threshold lasts exactly as long as it's set to" {
@@ -77,7 +78,7 @@ test "a call during the evening doesn't lower the threshold" {
 test "nor does a call in the very minute that the worker wakes, rested" {
   night = Commitment { kind: :shift, start: 22 * 60, end: day + 9 * 60, wind_down: 60 }
   commitments: List<Commitment> = each([night], [night, call(day + 14 * 60 + 23, 10)])
-  expect sleeps(lived(commitments, 3)) == "00:00-07:10 10:00-14:23 00:39-08:27"
+  expect sleeps(lived(commitments, 3, ignoring_debt)) == "00:00-07:10 10:00-14:23 00:39-08:27"
 }
 
 test "a call isn't foreseen" {
@@ -86,7 +87,7 @@ test "a call isn't foreseen" {
 
 test "sleep after a night shift is short, since the body clock says that it's day" {
   night = Commitment { kind: :shift, start: 22 * 60, end: day + 7 * 60, wind_down: 60 }
-  expect sleeps(lived([night], 3)) == "00:00-07:10 08:00-12:44 00:18-08:22"
+  expect sleeps(lived([night], 3, ignoring_debt)) == "00:00-07:10 08:00-12:44 00:18-08:22"
 }
 
 test "an exhausted worker stays awake through a commitment of any length" {
@@ -110,7 +111,7 @@ test "a week of nights delays the body clock, and days off bring it back" {
     end: n * day + 31 * 60,
   })
 
-  samples = lived(nights, 21)
+  samples = lived(nights, 21, ignoring_debt)
   expect samples[8 * day].body_clock_lag.round() == 202.0
   expect samples[20 * day].body_clock_lag.abs() < 10.0
 }
@@ -135,4 +136,22 @@ test "a young run owes only for its whole days, and the debt stops growing after
   expect (found[day], found[2 * day - 1], found[2 * day]) == (1439, 1439, 2 * 1439)
   expect (found[28 * day - 1], found[28 * day], found[29 * day])
     == (27 * 1439, 28 * 1439, 28 * 1439)
+}
+
+test "each hour of debt adds debt_effect to sleepiness, and takes it off alertness" {
+  // With no sleep in either run, nothing else can differ between them.
+  (planned, zone) = (List.filled(day + 1, Activity.duty), TimeZone("UTC"))
+  owing = live(planned, 0, zone, Settings { sleep_need: 450, debt_effect: 0.02 })[day]
+  plain = live(planned, 0, zone, ignoring_debt)[day]
+  expect owing.debt == 450 and owing.pressure == plain.pressure
+  expect (owing.sleepiness - plain.sleepiness).is_near(0.15, 1e-9)
+  expect (plain.alertness - owing.alertness).is_near(0.15, 1e-9)
+}
+
+test "one full sleep doesn't undo a week of short nights" {
+  early = List.filled_by(7, n => call(n * day + 4 * 60, 19 * 60))
+  noon = 8 * day + 12 * 60
+  expect lived(early, 9)[noon].debt == 9 * 60
+  expect lived(early, 9)[noon..].count(sample => sample.activity == :asleep)
+    > lived(early, 9, ignoring_debt)[noon..].count(sample => sample.activity == :asleep)
 }

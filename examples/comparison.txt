@@ -7,41 +7,40 @@ Roster 1: examples/agreed.roster
 2027-10-28 zzzzzzzzzzzzzzzzzzzzz+++DDt....++tttWWWWWWWWWWWWWWWWWWWWWWWWttt---...zzz
 2027-10-29 zzzzzzzzzzzzzzzzzzzzz+++DDt..........................................zzz
 2027-10-30 zzzzzzzzzzzzzzzzzzzzz........................................++tttWWWWWW
-2027-10-31 WWWWWWWWWWWWWWWWWWWWWttt---zzzzzzzzzzzzz...................................
-2027-11-01 zzzzzzzzzzzzzzzzzzzzzzz................................................z
-2027-11-02 zzzzzzzzzzzzzzzzzzzzzzz................................................z
+2027-10-31 WWWWWWWWWWWWWWWWWWWWWttt---zzzzzzzzzzzzzz.................................z
+2027-11-01 zzzzzzzzzzzzzzzzzzzzzzz...............................................zz
+2027-11-02 zzzzzzzzzzzzzzzzzzzzzzz...............................................zz
 z asleep  . free  + getting ready  - winding down  D duty  t travel  W work  C call-out
 
-Low alertness  2027-10-30 23:58  8h47, with 7h02 at work and 0h45 traveling
+Low alertness  2027-10-30 23:53  8h52, with 7h07 at work and 0h45 traveling
 
 Roster 2: examples/disputed.roster
 
            00       03       06       09       12       15       18       21
 2027-10-25 zzzzzzzzzzzzzzzzzzzzz................++tttWWWWWWWWWWWWWWWWWWWWWWWWttt---
-2027-10-26 zzzzzzzzzzzzz++tttWWWWWWWWWWWWWWWWWWWWWWWWttt---................zzzzzzzz
+2027-10-26 zzzzzzzzzzzzz++tttWWWWWWWWWWWWWWWWWWWWWWWWttt---..............zzzzzzzzzz
 2027-10-27 zzzzzzzzzzzzzzzzzz...+++DDt..........++tttWWWWWWWWWWWWWWWWWWWWWWWWttt---
-2027-10-28 zzzzzzzzzzzzz++tttWWWWWWWWWWWWWWWWWWWWWWWWttt---...............zzzzzzzzz
-2027-10-29 zzC-zzzzttCCCCtt-zzzz+++DDt......zzz....................................
+2027-10-28 zzzzzzzzzzzzz++tttWWWWWWWWWWWWWWWWWWWWWWWWttt---............zzzzzzzzzzzz
+2027-10-29 zzC-zzzzttCCCCtt-zzzz+++DDtzzzz.......................................zz
 2027-10-30 zzzzzzzzzzzzzzzzzzzzzz.......................................++tttWWWWWW
-2027-10-31 WWWWWWWWWWWWWWWWWWWWWttt---zzzzzzzzzzzzz...................................
-2027-11-01 .zzzzzzzzzzzzzzzzzzzzzzz................................................
-2027-11-02 zzzzzzzzzzzzzzzzzzzzzzzz................................................
+2027-10-31 WWWWWWWWWWWWWWWWWWWWWttt---zzzzzzzzzzzzzzz...............................zz
+2027-11-01 zzzzzzzzzzzzzzzzzzzzzzzzz..............................................z
+2027-11-02 zzzzzzzzzzzzzzzzzzzzzzz..............................................zzz
 z asleep  . free  + getting ready  - winding down  D duty  t travel  W work  C call-out
 
 Quick return   2027-10-25 22:00  8h00 between shifts, with 1h30 of travel and 4h50 of sleep
 Quick return   2027-10-27 22:00  8h00 between shifts, with 1h30 of travel and 4h50 of sleep
-Cut by a call  2027-10-28 14:00  10h40 off, with 0h45 of travel and 3h52 of sleep
+Cut by a call  2027-10-28 14:00  10h40 off, with 0h45 of travel and 4h48 of sleep
 Cut by a call  2027-10-29 00:50  2h40 off, with 0h35 of travel and 1h35 of sleep
 Clash          2027-10-28 08:00  line 18 loses 0h45, and 0h15 of its travel
 Low alertness  2027-10-26 04:35  0h02, with 0h00 at work and 0h00 traveling
-Low alertness  2027-10-27 23:31  0h14, with 0h00 at work and 0h00 traveling
-Low alertness  2027-10-28 04:35  0h02, with 0h00 at work and 0h00 traveling
-Low alertness  2027-10-29 00:40  0h05, with 0h05 at work and 0h00 traveling
-Low alertness  2027-10-29 02:45  0h01, with 0h00 at work and 0h00 traveling
-Low alertness  2027-10-31 00:19  8h26, with 6h41 at work and 0h45 traveling
+Low alertness  2027-10-27 23:10  0h35, with 0h00 at work and 0h00 traveling
+Low alertness  2027-10-28 04:35  0h04, with 0h00 at work and 0h00 traveling
+Low alertness  2027-10-29 00:40  0h01, with 0h01 at work and 0h00 traveling
+Low alertness  2027-10-30 23:45  9h00, with 7h15 at work and 0h45 traveling
 
 Roster                             1         2
-Sleep                          68h37     63h46
+Sleep                          70h22     68h37
 Work and call-outs             41h00     42h10
 Travel                          8h15      9h10
 Duties                          2h15      1h30
@@ -49,8 +48,8 @@ Longest continuous rest       64h15+    64h15+
 Returns in under 11 hours          0         2
 Short gaps around calls            0         2
 Lost to clashes                 0h00      1h00
-Low alertness                   8h47      8h50
-  at work                       7h02      6h46
+Low alertness                   8h52      9h42
+  at work                       7h07      7h16
   while traveling               0h45      0h45
 + cut by the period, so it may be longer
 

@@ -23,4 +23,4 @@ hosts/c/compare_test.sh "$work/compare"
 
 compile examples/one_night.c -o "$work/one_night"
 "$work/one_night" > "$work/rests"
-printf '240 minutes of rest, 177 asleep\n310 minutes of rest, 290 asleep\n' | diff -u - "$work/rests"
+printf '240 minutes of rest, 179 asleep\n310 minutes of rest, 289 asleep\n' | diff -u - "$work/rests"

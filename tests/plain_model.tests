@@ -8,6 +8,7 @@ import ../model { Settings }
 import ../periods { Period, Totals }
 import ../roster { Activity, Commitment, Kind }
 import ../shiftsleep { Report, Scenario, simulate }
+import ../worker { Sample }
 
 const days = 4
 
@@ -78,7 +79,8 @@ fn expect_minutes(report: Report, scenario: Scenario, change: Change, s: Setting
     body_time = F64(minute.floor_mod(1440)) + body
     rhythm = s.rhythm_strength * (tau * (body_time - F64(s.low_point)) / 1440.0).cos()
     expect sample.pressure.is_near(pressure, 1e-9) and 0.0 <= sample.pressure <= 1.0
-    expect sample.sleepiness.is_near(pressure + rhythm, 1e-4)
+    hours_owed = F64(sample.debt) / 60.0
+    expect sample.sleepiness.is_near(pressure + rhythm + hours_owed * s.debt_effect, 1e-4)
     expect sample.alertness.is_near(1.0 - sample.sleepiness - grogginess, 1e-9)
     expect shorter_way(sample.body_clock_lag - (wall - body)).abs() < 0.02
 
@@ -243,4 +245,12 @@ test "duties that only take waking minutes change no sleep" (seed: u64, resume_w
   busy = simulate(Scenario { ..scenario, commitments: roster + duties }, zone, settings)
   expect busy.timeline.filter(span => span.activity == :asleep)
     == idle.timeline.filter(span => span.activity == :asleep)
+}
+
+test "with debt_effect 0, the debt changes nothing else" (seed: u64, given: Settings) {
+  (zone, settings) = (TimeZone("UTC"), Settings { ..given, lead_in: 1440, debt_effect: 0.0 })
+  scenario = Scenario { start: 0, end: days * 1440, commitments: random_roster(seed, 0) }
+  owing = simulate(scenario, zone, settings)
+  clear = simulate(scenario, zone, Settings { ..settings, sleep_need: 0 })
+  expect owing.samples.map(sample => Sample { ..sample, debt: 0 }) == clear.samples
 }

@@ -1,5 +1,5 @@
 #!/bin/sh
-# Tests the program at $1, from the package's folder.
+# Tests the program whose full path is $1, from the package's folder.
 set -eu
 
 compare=$1
@@ -8,6 +8,12 @@ trap 'rm -rf "$work"' EXIT
 
 "$compare" examples/agreed.roster examples/disputed.roster > "$work/out"
 diff -u examples/comparison.txt "$work/out"
+
+# With debt_effect 0, the examples still have every line that they had before there was any debt, in order.
+mkdir "$work/examples"
+for file in examples/*.roster; do { cat "$file"; echo 'set debt_effect 0'; } > "$work/$file"; done
+(cd "$work"; "$compare" examples/agreed.roster examples/disputed.roster) > "$work/out"
+if diff hosts/c/without_debt.txt "$work/out" | grep '^<'; then exit 1; fi
 
 # Expects a roster of the lines in $1 to be refused, with a message that has $2 in it.
 refused() {
@@ -46,6 +52,8 @@ refused "${head}set wake_at 0.9" 'wake_at < resume_at'
 refused "${head}set sleep_need 1440" 'out of range'
 refused "${head}set debt_days 0" 'out of range'
 refused "${head}set debt_days 29" 'out of range'
+refused "${head}set debt_effect 1.01" 'out of range'
+refused "${head}set debt_effect -0.01" 'out of range'
 
 # A time is refused if any one of its characters is missing, or is something that can't be there.
 for place in $(seq 16); do
@@ -266,7 +274,7 @@ agreed_with 'set sleep_memory 5258439359' 'set sleep_memory 5258439360';  differ
 
 # None of the library's settings is hidden.
 sed -En 's/^  ([a-z_]+): [A-Za-z]+ = (.*),$/\1 \2/p' model.stet > "$work/defaults"
-[ $(wc -l < "$work/defaults") = 20 ]
+[ $(wc -l < "$work/defaults") = 21 ]
 while read -r name default; do
   case $default in
     *.*) changed=${default}1 ;;
@@ -322,8 +330,9 @@ run "${february}call_out 2027-02-03T01:00 2027-02-03T02:00 30 31 0 0";  not_mode
 mistyped='shift 2072-02-01T09:00 2072-02-01T17:00 0 0 0 0\n'
 run "$february$mistyped$mistyped$mistyped# A comment.\n$mistyped\n$mistyped$mistyped";  not_modeled '3-5, 7, 9-10'
 
-# Runs 1 and 2 February with the settings that are given, each as its name and value.
-with_settings() { run "$february$(printf 'set %s\n' "$@")"; }
+# Runs 1 and 2 February with the settings that are given, each as its name and value. Debt has no effect unless they
+# give it one.
+with_settings() { run "$february$(printf 'set %s\n' 'debt_effect 0' "$@")"; }
 
 # Expects the last output to warn that usual_mid_sleep is $1 and not $2, or without them not to warn.
 warning() {
@@ -335,6 +344,9 @@ warning() {
 with_settings 'low_point 360';  warning 186 306
 printed '^2027-02-01 \.{10}z{23}\.{39}$'
 printed '^Sleep +16h18$'
+
+# The check's own run has a debt, like any other.
+run "${february}set low_point 360";  warning 186 305
 
 # It may be 15 minutes out either way, even across midnight, and doesn't matter without adaptation.
 for usual in 291 306 321; do with_settings 'low_point 360' "usual_mid_sleep $usual";  warning; done
@@ -354,7 +366,7 @@ with_settings 'rhythm_strength 0' 'fall_asleep_at 1';  warning  # They never sle
 
 # The roster's own zone, period, lead-in and commitments don't affect the check. Its findings come in this order.
 run "zone Asia/Kathmandu\nperiod 2027-06-01T09:00 2027-06-02T09:00
-  set low_point 360\nset lead_in 0\nset starting_pressure 1
+  set low_point 360\nset lead_in 0\nset starting_pressure 1\nset debt_effect 0
   $(line call_out 06-01T09:00 06-01T10:00)
   $(line shift 06-01T14:00 06-01T22:00)
   $(line shift 06-02T06:00 06-02T14:00)

@@ -24,7 +24,8 @@
   DO(max_delay_per_day, whole)   \
   DO(max_advance_per_day, whole) \
   DO(sleep_need, whole)          \
-  DO(debt_days, whole)
+  DO(debt_days, whole)           \
+  DO(debt_effect, real)
 
 typedef struct {
   const char *path;
