@@ -57,6 +57,11 @@ pub fn Commitment.demand(self, minute: Int) -> Activity {
   }
 }
 
+// Whether a shift or a call-out is under way in a minute.
+pub fn is_at_work(commitments: [Commitment], minute: Int) -> Bool {
+  commitments.any(c => c.demand(minute).is_work())
+}
+
 // Returns the most pressing demand on each minute from `start` up to but not including `end`.
 pub fn plan(commitments: [Commitment], start: RunMinute, end: RunMinute) -> List<Activity> {
   require start <= end

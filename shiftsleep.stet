@@ -9,6 +9,7 @@ import ./clashes { Clash }
 import ./model { Settings }
 import ./periods { Period, Span, Totals }
 import ./roster { Activity, Commitment }
+import ./spells { Spell }
 import ./worker { Sample }
 
 // What to simulate. The report covers the minutes from `start` up to but not including `end`.
@@ -35,6 +36,8 @@ pub data Report {
   // The minutes of duty, travel and work that the clashes cost. Commitments that ask the same of a
   // minute count once, so this can be less than the sum of `clashes`.
   lost_to_clashes: Int,
+  // The spells of work whose first minute is in the scenario, in order.
+  spells: List<Spell>,
 }
 
 pub type Problem =
@@ -163,6 +166,8 @@ export fn simulate(scenario: Scenario, zone: TimeZone, settings: Settings) -> Re
 
   var samples = whole_run(scenario, zone, settings)
   proof wakings_have_a_cause(samples, scenario, settings)
+  was_at_work = roster.is_at_work(commitments, start - 1)
+  work = spells.find(samples, settings.lead_in, start, was_at_work)
   samples.remove_range(0, settings.lead_in)
   report = Report {
     timeline: periods.timeline(samples, start),
@@ -177,6 +182,7 @@ export fn simulate(scenario: Scenario, zone: TimeZone, settings: Settings) -> Re
     minutes: periods.totals(samples),
     low_alertness_minutes: periods.totals_where(samples, s => has_low_alertness(s, settings)),
     lost_to_clashes: clashes.total_lost(commitments, samples, start),
+    spells: work,
     samples,
   }
 

@@ -8,6 +8,7 @@ import ../model { Settings }
 import ../periods { Period, Totals }
 import ../roster { Activity, Commitment, Kind }
 import ../shiftsleep { Report, Scenario, simulate }
+import ../spells { Spell }
 import ../worker { Sample }
 
 const days = 4
@@ -179,6 +180,40 @@ fn expect_clashes(report: Report, scenario: Scenario) {
   expect report.clashes.map(c => (Int(c.commitment), c.minutes_lost, c.travel_lost)) == expected
 }
 
+fn is_working(roster: [Commitment], minute: Int) -> Bool {
+  required(roster, minute) is some(:work | :call_out)
+}
+
+// Returns the spells that begin `lead_in` minutes or more into a report that has no lead-in.
+fn plain_spells(whole: Report, scenario: Scenario, lead_in: Int) -> List<Spell> {
+  Scenario { start, commitments, .. } = scenario
+  (run, slept) = (whole.samples, sleep_so_far(whole))
+  var found = List<Spell>()
+  for first in lead_in..run.size {
+    if not is_working(commitments, start + first) { continue }
+    if is_working(commitments, start + first - 1) { continue }
+
+    var end = first, woke = first
+    while end < run.size and is_working(commitments, start + end) { end += 1 }
+    while woke > 0 and run[woke - 1].activity != :asleep { woke -= 1 }
+
+    var home = end
+    while home < run.size and required(commitments, start + home) == :travel { home += 1 }
+
+    found.push(Spell {
+      start: start + first,
+      end: start + end,
+      slept_in_24h: if first >= 1440 { slept[first] - slept[first - 1440] } else { none },
+      slept_in_48h: if first >= 2880 { slept[first] - slept[first - 2880] } else { none },
+      debt: run[first].debt,
+      lowest_alertness: run[first..end].sorted_by(sample => sample.alertness)[0].alertness,
+      awake_by_home: if woke > 0 and home < run.size { home - woke } else { none },
+    })
+  }
+
+  found
+}
+
 // The lead-in has to leave some of the days to report on.
 type LeadIn = Int where 0 <= it < days * 1440
 
@@ -193,6 +228,7 @@ fn expect_agreement(seed: u64, change: Change, lead_in: LeadIn, given: Settings)
   expect_debts(report, settings)
   expect_totals(report, scenario, settings)
   expect_clashes(report, scenario)
+  expect report.spells == plain_spells(report, scenario, 0)
 
   backward = simulate(Scenario { ..scenario, commitments: roster.reversed() }, zone, settings)
   expect backward.samples == report.samples
@@ -203,6 +239,7 @@ fn expect_agreement(seed: u64, change: Change, lead_in: LeadIn, given: Settings)
   expect later.samples == report.samples[lead_in..]
   expect_totals(later, rest, settings)
   expect_clashes(later, rest)
+  expect later.spells == plain_spells(report, scenario, lead_in)
 }
 
 test "any roster across a clock change agrees with the plain model" (

@@ -32,6 +32,11 @@ static void a_report_arrives_whole_and_is_freed(void) {
   EXPECT(report->rests.size == 2 && report->rests.data[1].start == night.end + 45);
   EXPECT(report->low_alertness.size == 1 && report->low_alertness.data[0].minutes.travel == 45);
 
+  EXPECT(report->spells.size == 1);
+  shiftsleep_Spell spell = report->spells.data[0];
+  EXPECT(spell.start == night.start && spell.end == night.end && spell.debt == report->samples.data[10 * 60].debt);
+  EXPECT(spell.slept_in_24h.is_some && spell.slept_in_24h.value == 8 * 60 + 9);
+
   EXPECT(shiftsleep_try_drop_Report(&heap, report) == shiftsleep_RETURNED && heap.size == 0);
   shiftsleep_free_heap(&heap);
 }
