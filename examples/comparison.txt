@@ -13,6 +13,12 @@ Roster 1: examples/agreed.roster
 z asleep  . free  + getting ready  - winding down  D duty  t travel  W work  C call-out
 
 Low alertness  2027-10-30 23:53  8h52, with 7h07 at work and 0h45 traveling
+Work                  Length  Slept in 24h  in 48h    Debt  Lowest alertness  Awake by home
+2027-10-25 08:00        8h00          7h34   15h43    0h00              0.65          10h10
+2027-10-26 08:00        8h00          7h57   15h31    0h00              0.66          10h10
+2027-10-27 12:00        8h00          8h17   16h14    0h00              0.50          13h49
+2027-10-28 12:00        8h00          8h10   16h27    0h00              0.50          13h44
+2027-10-30 22:00        9h00          8h10   16h20    0h00              0.07          24h40
 
 Roster 2: examples/disputed.roster
 
@@ -38,6 +44,14 @@ Low alertness  2027-10-27 23:10  0h35, with 0h00 at work and 0h00 traveling
 Low alertness  2027-10-28 04:35  0h04, with 0h00 at work and 0h00 traveling
 Low alertness  2027-10-29 00:40  0h01, with 0h01 at work and 0h00 traveling
 Low alertness  2027-10-30 23:45  9h00, with 7h15 at work and 0h45 traveling
+Work                  Length  Slept in 24h  in 48h    Debt  Lowest alertness  Awake by home
+2027-10-25 14:00        8h00          8h09   16h18    0h00              0.40          15h35
+2027-10-26 06:00        8h00          6h00   14h09    1h06              0.56          10h10
+2027-10-27 14:00        8h00          9h30   14h20    0h55              0.36          16h43
+2027-10-28 06:00        8h00          4h52   14h20    3h04              0.54          10h10
+2027-10-29 00:40        0h10          8h43   15h00    1h05              0.29           0h10
+2027-10-29 03:30        1h00          7h28   13h45    2h20              0.57           2h20
+2027-10-30 22:00        9h00          8h32   16h06    2h18              0.05          24h07
 
 Roster                             1         2
 Sleep                          70h22     68h37

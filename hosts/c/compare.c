@@ -3,6 +3,7 @@
 #include <inttypes.h>
 #include <stdio.h>
 #include <stdlib.h>
+#include <string.h>
 #include "roster_file.h"
 
 // With this limit, a slip in a year gets a message and doesn't fill the machine's memory. It's room
@@ -30,12 +31,31 @@ static const char *const figure_names[FIGURES] = {
   [LOW_IN_TRAVEL] = "  while traveling",
 };
 
-typedef struct { int64_t of[FIGURES]; bool is_longest_rest_cut; } Figures;
+typedef struct { int64_t of[FIGURES]; bool is_longest_rest_cut, is_spell_cut, has_unknown; } Figures;
 typedef struct { char text[32]; } Label;
 
 static Label length(int64_t minutes) {
   Label label;
   snprintf(label.text, sizeof label.text, "%" PRId64 "h%02d", minutes / 60, (int)(minutes % 60));
+  return label;
+}
+
+static Label length_if_known(shiftsleep_IntOrNone minutes) {
+  return minutes.is_some ? length(minutes.value) : (Label){"?"};
+}
+
+static Label marked(Label label, const char *mark) {
+  strncat(label.text, mark, sizeof label.text - strlen(label.text) - 1);
+  return label;
+}
+
+// Rounds down to hundredths. Multiplying by 100 rounds too, so that only says where to start looking.
+static Label rounded_down(double alertness) {
+  int hundredths = (int)(alertness * 100) + 1;
+  while (hundredths / 100.0 > alertness) hundredths--;
+
+  Label label;
+  snprintf(label.text, sizeof label.text, "%.2f", hundredths / 100.0);
   return label;
 }
 
@@ -290,6 +310,19 @@ static void print_gaps(const Roster *roster, const shiftsleep_Report *report, St
   }
 }
 
+static void print_spells(const Roster *roster, const shiftsleep_Report *report) {
+  static const char row[] = "%-17s %10s  %12s  %6s  %6s  %16s  %13s\n";
+
+  if (report->spells.size) printf(row, "Work", "Length", "Slept in 24h", "in 48h", "Debt", "Lowest alertness", "Awake by home");
+  for (size_t i = 0; i < report->spells.size; i++) {
+    const shiftsleep_Spell *spell = &report->spells.data[i];
+    printf(row, date_and_time(roster, spell->start).text,
+           marked(length(spell->end - spell->start), spell->end == roster->end ? "+" : "").text,
+           length_if_known(spell->slept_in_24h).text, length_if_known(spell->slept_in_48h).text, length(spell->debt).text,
+           rounded_down(spell->lowest_alertness).text, length_if_known(spell->awake_by_home).text);
+  }
+}
+
 static void print_findings(const Roster *roster, const shiftsleep_Report *report, const Gaps *gaps) {
   check_usual_mid_sleep(roster);
   print_not_modeled(roster);
@@ -309,6 +342,8 @@ static void print_findings(const Roster *roster, const shiftsleep_Report *report
            length(low->end - low->start).text, length(low->minutes.work + low->minutes.call_out).text,
            length(low->minutes.travel).text);
   }
+
+  print_spells(roster, report);
   putchar('\n');
 }
 
@@ -338,6 +373,11 @@ static Figures figures_of(const Roster *roster, const shiftsleep_Report *report,
   for (size_t i = 0; i < report->low_alertness.size; i++) {
     figures.of[LOW] += report->low_alertness.data[i].end - report->low_alertness.data[i].start;
   }
+  for (size_t i = 0; i < report->spells.size; i++) {
+    const shiftsleep_Spell *spell = &report->spells.data[i];
+    figures.is_spell_cut |= spell->end == roster->end;
+    figures.has_unknown |= !spell->slept_in_24h.is_some || !spell->slept_in_48h.is_some || !spell->awake_by_home.is_some;
+  }
   return figures;
 }
 
@@ -356,9 +396,13 @@ static void print_comparison(const Figures *figures, int count) {
     putchar('\n');
   }
 
-  bool is_any_cut = false;
-  for (int i = 0; i < count; i++) is_any_cut |= figures[i].is_longest_rest_cut;
+  bool is_any_cut = false, is_any_unknown = false;
+  for (int i = 0; i < count; i++) {
+    is_any_cut |= figures[i].is_longest_rest_cut || figures[i].is_spell_cut;
+    is_any_unknown |= figures[i].has_unknown;
+  }
   if (is_any_cut) puts("+ cut by the period, so it may be longer");
+  if (is_any_unknown) puts("? not known from the period and its lead-in");
 }
 
 #define NAME(field, kind) #field,

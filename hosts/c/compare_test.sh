@@ -98,7 +98,7 @@ printed '^2010-11-07 [.z]{75}$'
 while read -r place year dates hours; do
   whole_year="$year-01-01T00:00 $((year + 1))-01-01T00:00"
   run "zone $place\nperiod $whole_year\nshift $whole_year 0 0 0 0"
-  grep "^$year-" "$work/out" > "$work/rows"
+  sed '/^z asleep/q' "$work/out" | grep "^$year-" > "$work/rows"
   cut -c 1-10 "$work/rows" | sort -cu
   found="$(($(wc -l < "$work/rows"))) $(($(tr -cd W < "$work/rows" | wc -c)))"
   [ "$found" = "$dates $((hours * 3))" ] || { echo "$place has these rows and letters: $found"; exit 1; }
@@ -373,8 +373,92 @@ run "zone Asia/Kathmandu\nperiod 2027-06-01T09:00 2027-06-02T09:00
   $(line duty 06-02T08:00 06-02T09:00)
   $(line duty 07-02T08:00 07-02T09:00)"
 warning 186 306
-sed '1,/^z asleep/d; /^Roster/,$d; /^$/d; s/  .*//' "$work/out" | uniq > "$work/listed"
-printf '%s\n' 'Check setting' 'Not modeled' 'Quick return' 'Cut by a call' Clash 'Low alertness' | diff -u - "$work/listed"
+sed '1,/^z asleep/d; /^Roster/,$d; /^$/d; s/  .*//; s/^2027.*/Spell/' "$work/out" | uniq > "$work/listed"
+printf '%s\n' 'Check setting' 'Not modeled' 'Quick return' 'Cut by a call' Clash 'Low alertness' Work Spell |
+  diff -u - "$work/listed"
+
+# Expects the last output to list exactly these spells, in aligned columns, and to have no heading if there are none.
+spells() {
+  sed -En '/^(Work  |[0-9-]{10} [0-9]{2}:)/p' "$work/out" > "$work/listed"
+  heading='Work Length Slept in 24h in 48h Debt Lowest alertness Awake by home'
+  if [ $# != 0 ]; then printf '%s\n' "$heading" "$@"; fi > "$work/wanted"
+  tr -s ' ' < "$work/listed" | diff -u "$work/wanted" -
+  awk 'NR == 1 { width = length($0) } length($0) != width { print "out of line: " $0; exit 1 }' "$work/listed"
+}
+
+# Expects exactly these notes straight under the last output's table.
+cut_note='+ cut by the period, so it may be longer'
+unknown_note='? not known from the period and its lead-in'
+notes() {
+  sed '1,/^  while traveling/d; /^$/,$d' "$work/out" > "$work/listed"
+  for note; do echo "$note"; done | diff -u - "$work/listed"
+}
+
+# A late shift, a call in the night and an early shift.
+run "${february}shift 2027-02-01T14:00 2027-02-01T22:00 40 45 45 60
+  shift    2027-02-02T06:00 2027-02-02T14:00 40 45 45 60
+  call_out 2027-02-02T02:00 2027-02-02T02:10 0 0 0 20"
+spells '2027-02-01 14:00 8h00 8h09 16h18 0h00 0.40 15h35' \
+  '2027-02-02 02:00 0h10 7h25 15h34 0h00 0.12 0h10' \
+  '2027-02-02 06:00 8h00 5h30 13h39 1h36 0.53 10h10'
+printed '^Sleep +15h22$'
+notes "$cut_note"
+
+# A whole night is lost.
+lost_night="$february$(line duty 02-01T22:00 02-02T08:00)\n$(line shift 02-02T08:00 02-02T09:00)"
+run "$lost_night";                     spells '2027-02-02 08:00 1h00 0h00 8h09 7h06 0.10 25h50';  printed '^Sleep +11h59$'
+run "$lost_night\nset debt_effect 0";  spells '2027-02-02 08:00 1h00 0h00 8h09 7h06 0.17 25h50';  printed '^Sleep +11h42$'
+run "$lost_night\nset debt_days 1";    spells '2027-02-02 08:00 1h00 0h00 8h09 8h00 0.09 25h50'
+
+# With no lead-in, what came before isn't guessed.
+run "${february}set lead_in 0
+  shift 2027-02-01T09:00 2027-02-01T17:00 0 0 0 0
+  shift 2027-02-02T00:00 2027-02-02T08:00 0 0 30 0"
+spells '2027-02-01 09:00 8h00 ? ? 0h00 0.39 ?' '2027-02-02 00:00 8h00 5h32 ? 2h28 0.31 8h30'
+notes "$cut_note" "$unknown_note"
+
+# Work at both ends of the period, and a call-out that runs on from a shift.
+run "${february}shift 2027-01-31T22:00 2027-02-01T06:00 40 45 45 60
+  shift    2027-02-01T22:00 2027-02-02T06:00 40 45 0 0
+  call_out 2027-02-02T06:00 2027-02-02T07:00 0 0 45 60
+  shift    2027-02-02T22:00 2027-02-03T06:00 40 45 45 60"
+spells '2027-02-01 22:00 9h00 5h03 13h12 2h03 0.07 18h57' '2027-02-02 22:00 2h00+ 5h27 10h30 4h45 0.40 ?'
+printed '^Longest continuous rest +12h50$'
+notes "$cut_note" "$unknown_note"
+
+# The 24 and 48 hours are real ones when the clocks go back.
+run "${zone}period 2027-10-31T00:00 2027-11-01T00:00\n$(line shift 10-31T06:00 10-31T14:00)"
+spells '2027-10-31 06:00 8h00 8h09 16h18 0h00 0.41 8h00'
+
+run "$february";  spells;  printed '^Sleep +16h18$'
+
+# A spell that ends with the period has reached its end. So has the journey home from one that's a minute shorter.
+last_shift() { run "$february$(line duty 02-01T00:00 02-01T01:00)\nshift 2027-02-02T20:00 $1 0 0 $2 0"; }
+last_shift 2027-02-03T00:00 0;  printed ' 4h00\+ .* \?$';  notes "$cut_note" "$unknown_note"
+last_shift 2027-02-02T23:59 1;  printed ' 3h59 .* \?$';    notes "$unknown_note"
+last_shift 2027-02-02T23:59 0;  printed ' 3h59 .*[0-9]$';  notes
+
+# Alertness is rounded down, even under 0. In a run's first minute it's 1 less the pressure and the rhythm.
+while read -r pressure rhythm shown; do
+  run "${february}set lead_in 0\nset low_point 0\nset starting_pressure $pressure\nset rhythm_strength $rhythm
+    $(line shift 02-01T00:00 02-01T00:01)"
+  spells "2027-02-01 00:00 0h01 ? ? 0h00 $shown ?"
+done <<END
+0     0     1.00
+0.001 0     0.99
+0     0.42  0.58
+0.5   0     0.50
+0.999 0     0.00
+1     0     0.00
+1     0.001 -0.01
+1     0.25  -0.25
+END
+
+# The columns stay in line for the longest of figures.
+run "${zone}period 2027-01-01T00:00 2029-01-01T00:00\nset sleep_need 1439\nset debt_days 28\nset debt_effect 1
+  shift 2026-11-01T00:00 2027-01-01T00:00 0 0 0 0\nshift 2027-01-01T00:01 2029-01-01T00:00 0 0 0 1
+  $(line duty 01-01T00:00 01-01T00:01)"
+spells '2027-01-01 00:01 17543h59+ 0h00 0h00 671h32 -671.66 ?'
 
 # Draws a roster from seed $1, with the kinds in $2, and what a plain count expects of it.
 draw() {
@@ -391,8 +475,8 @@ for mix in 'duty travel shift call_out' "$mostly_shifts"; do
   for seed in $(seq 300); do
     draw "$seed" "$mix"
     "$compare" "$work/roster" > "$work/out"
-    grep -E '^(Not modeled|Quick return|Cut by|Longest|Returns|Short gaps|Lost)' "$work/out" |
-      sed 's/ and [0-9h]* of sleep.*//' | tr -s ' ' > "$work/found"
+    grep -E '^(Not modeled|Quick return|Cut by|Longest|Returns|Short gaps|Lost|2027-06-.. ..:)' "$work/out" |
+      tr -s ' ' | sed -E 's/ and [0-9h]* of sleep.*//; s/^(2027[^ ]* [^ ]* [^ ]*) .*/\1/' > "$work/found"
     agrees
   done
 done

@@ -75,6 +75,15 @@ function list_gaps_around_calls(  left, back, count) {
   return count + 0
 }
 
+# Gives only each spell's start and length, since the rest depends on sleep.
+function list_spells(  first, last) {
+  for (first = start; first < end; first++) {
+    if (!is_work(first) || is_work(first - 1)) continue
+    for (last = first; last < end && is_work(last);) last++
+    print time_of(first, " "), hours_of(last - first) (last == end ? "+" : "")
+  }
+}
+
 function print_longest_rest(  minute, so_far, longest, first) {
   for (minute = start; minute < end; minute++) {
     so_far = is_taken[minute] ? 0 : so_far + 1
@@ -108,6 +117,7 @@ BEGIN {
   list_not_modeled()
   quick_returns = list_quick_returns()
   gaps_around_calls = list_gaps_around_calls()
+  list_spells()
   print_longest_rest()
   print "Returns in under 11 hours", quick_returns
   print "Short gaps around calls", gaps_around_calls
