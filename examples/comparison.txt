@@ -65,6 +65,10 @@ Lost to clashes                 0h00      1h00
 Low alertness                   8h52      9h42
   at work                       7h07      7h16
   while traveling               0h45      0h45
+Most debt brought to work       0h00      3h04
+Work begun on short sleep          0         1
+Lowest alertness at work        0.07      0.05
+Longest awake by home          24h40     24h07
 + cut by the period, so it may be longer
 
 This is a model of an imagined worker, and says nothing about any real person.

@@ -31,8 +31,23 @@ static const char *const figure_names[FIGURES] = {
   [LOW_IN_TRAVEL] = "  while traveling",
 };
 
-typedef struct { int64_t of[FIGURES]; bool is_longest_rest_cut, is_spell_cut, has_unknown; } Figures;
+// Sleep before a spell is short if it's under either of these.
+enum { SHORT_IN_24H = 5 * 60, SHORT_IN_48H = 12 * 60 };
+enum { MOST_DEBT, ON_SHORT_SLEEP, LOWEST_ALERTNESS, LONGEST_AWAKE, WORK_FIGURES };
+
+static const char *const work_figure_names[WORK_FIGURES] = {
+  [MOST_DEBT] = "Most debt brought to work",
+  [ON_SHORT_SLEEP] = "Work begun on short sleep",
+  [LOWEST_ALERTNESS] = "Lowest alertness at work",
+  [LONGEST_AWAKE] = "Longest awake by home",
+};
+
 typedef struct { char text[32]; } Label;
+typedef struct {
+  int64_t of[FIGURES];
+  Label of_work[WORK_FIGURES];  // These are text, since they may be unknown or missing.
+  bool is_longest_rest_cut, is_spell_cut, has_unknown;
+} Figures;
 
 static Label length(int64_t minutes) {
   Label label;
@@ -347,6 +362,45 @@ static void print_findings(const Roster *roster, const shiftsleep_Report *report
   putchar('\n');
 }
 
+// This goes by the minutes, since a spell that began before the period isn't listed.
+static Label lowest_alertness_at_work(const shiftsleep_Report *report) {
+  const shiftsleep_Sample *lowest = NULL;
+  for (size_t i = 0; i < report->samples.size; i++) {
+    const shiftsleep_Sample *sample = &report->samples.data[i];
+    bool is_at_work = sample->activity == shiftsleep_Activity_work || sample->activity == shiftsleep_Activity_call_out;
+    if (is_at_work && (!lowest || sample->alertness < lowest->alertness)) lowest = sample;
+  }
+  return lowest ? rounded_down(lowest->alertness) : (Label){"-"};
+}
+
+// `minutes` is the greatest of the known figures, or -1 if there are none.
+static Label greatest(int64_t minutes, bool has_unknown) {
+  if (minutes < 0) return has_unknown ? (Label){"?"} : (Label){"-"};
+  return marked(length(minutes), has_unknown ? "?" : "");
+}
+
+static bool is_known_under(shiftsleep_IntOrNone minutes, int64_t limit) { return minutes.is_some && minutes.value < limit; }
+
+static void add_work_figures(Figures *figures, const Roster *roster, const shiftsleep_Report *report) {
+  int64_t most_debt = -1, on_short_sleep = 0, longest_awake = -1;
+  bool is_sleep_unknown = false, is_awake_unknown = false;
+  for (size_t i = 0; i < report->spells.size; i++) {
+    const shiftsleep_Spell *spell = &report->spells.data[i];
+    if (spell->debt > most_debt) most_debt = spell->debt;
+    on_short_sleep += is_known_under(spell->slept_in_24h, SHORT_IN_24H) || is_known_under(spell->slept_in_48h, SHORT_IN_48H);
+    is_sleep_unknown |= !spell->slept_in_24h.is_some || !spell->slept_in_48h.is_some;
+    if (!spell->awake_by_home.is_some) is_awake_unknown = true;
+    else if (spell->awake_by_home.value > longest_awake) longest_awake = spell->awake_by_home.value;
+    figures->is_spell_cut |= spell->end == roster->end;
+  }
+
+  figures->of_work[MOST_DEBT] = greatest(most_debt, false);
+  snprintf(figures->of_work[ON_SHORT_SLEEP].text, sizeof(Label), "%" PRId64 "%s", on_short_sleep, is_sleep_unknown ? "?" : "");
+  figures->of_work[LOWEST_ALERTNESS] = lowest_alertness_at_work(report);
+  figures->of_work[LONGEST_AWAKE] = greatest(longest_awake, is_awake_unknown);
+  figures->has_unknown = is_sleep_unknown || is_awake_unknown;
+}
+
 static Figures figures_of(const Roster *roster, const shiftsleep_Report *report, const Gaps *gaps) {
   const shiftsleep_Totals *all = &report->minutes, *low = &report->low_alertness_minutes;
   Figures figures = {.of = {
@@ -373,11 +427,7 @@ static Figures figures_of(const Roster *roster, const shiftsleep_Report *report,
   for (size_t i = 0; i < report->low_alertness.size; i++) {
     figures.of[LOW] += report->low_alertness.data[i].end - report->low_alertness.data[i].start;
   }
-  for (size_t i = 0; i < report->spells.size; i++) {
-    const shiftsleep_Spell *spell = &report->spells.data[i];
-    figures.is_spell_cut |= spell->end == roster->end;
-    figures.has_unknown |= !spell->slept_in_24h.is_some || !spell->slept_in_48h.is_some || !spell->awake_by_home.is_some;
-  }
+  add_work_figures(&figures, roster, report);
   return figures;
 }
 
@@ -393,6 +443,12 @@ static void print_comparison(const Figures *figures, int count) {
       else if (row == LONGEST_REST && figures[i].is_longest_rest_cut) printf(" %8s+", length(figures[i].of[row]).text);
       else printf(" %9s", length(figures[i].of[row]).text);
     }
+    putchar('\n');
+  }
+
+  for (int row = 0; row < WORK_FIGURES; row++) {
+    printf("%-26s", work_figure_names[row]);
+    for (int i = 0; i < count; i++) printf(" %9s", figures[i].of_work[row].text);
     putchar('\n');
   }
 

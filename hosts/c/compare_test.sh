@@ -286,7 +286,7 @@ done < "$work/defaults"
 # Expects the last output to give these longest rests, and the note straight under the table only if one has a +.
 longest_rest() {
   { echo "Longest continuous rest $*"; case $* in *+*) echo '+ cut by the period, so it may be longer' ;; esac; } > "$work/wanted"
-  sed -n '/^Longest/p; /^  while traveling/{ n; /./p; }' "$work/out" | tr -s ' ' | diff -u "$work/wanted" -
+  sed -n '/^Longest continuous/p; /^Longest awake/{ n; /./p; }' "$work/out" | tr -s ' ' | diff -u "$work/wanted" -
 }
 
 # Runs 1 and 2 February with a duty from $1 to $2, and another from $3 to $4.
@@ -386,11 +386,18 @@ spells() {
   awk 'NR == 1 { width = length($0) } length($0) != width { print "out of line: " $0; exit 1 }' "$work/listed"
 }
 
+# Expects the last output's table to end with the four rows on work, and to have these figures in them.
+work_rows() {
+  sed '1,/^  while traveling/d; /^Longest awake/q' "$work/out" | tr -s ' ' > "$work/listed"
+  printf '%s\n' "Most debt brought to work $1" "Work begun on short sleep $2" "Lowest alertness at work $3" \
+    "Longest awake by home $4" | diff -u - "$work/listed"
+}
+
 # Expects exactly these notes straight under the last output's table.
 cut_note='+ cut by the period, so it may be longer'
 unknown_note='? not known from the period and its lead-in'
 notes() {
-  sed '1,/^  while traveling/d; /^$/,$d' "$work/out" > "$work/listed"
+  sed '1,/^Longest awake/d; /^$/,$d' "$work/out" > "$work/listed"
   for note; do echo "$note"; done | diff -u - "$work/listed"
 }
 
@@ -401,6 +408,7 @@ run "${february}shift 2027-02-01T14:00 2027-02-01T22:00 40 45 45 60
 spells '2027-02-01 14:00 8h00 8h09 16h18 0h00 0.40 15h35' \
   '2027-02-02 02:00 0h10 7h25 15h34 0h00 0.12 0h10' \
   '2027-02-02 06:00 8h00 5h30 13h39 1h36 0.53 10h10'
+work_rows 1h36 0 0.12 15h35
 printed '^Sleep +15h22$'
 notes "$cut_note"
 
@@ -415,6 +423,7 @@ run "${february}set lead_in 0
   shift 2027-02-01T09:00 2027-02-01T17:00 0 0 0 0
   shift 2027-02-02T00:00 2027-02-02T08:00 0 0 30 0"
 spells '2027-02-01 09:00 8h00 ? ? 0h00 0.39 ?' '2027-02-02 00:00 8h00 5h32 ? 2h28 0.31 8h30'
+work_rows 2h28 '0?' 0.31 '8h30?'
 notes "$cut_note" "$unknown_note"
 
 # Work at both ends of the period, and a call-out that runs on from a shift.
@@ -423,6 +432,7 @@ run "${february}shift 2027-01-31T22:00 2027-02-01T06:00 40 45 45 60
   call_out 2027-02-02T06:00 2027-02-02T07:00 0 0 45 60
   shift    2027-02-02T22:00 2027-02-03T06:00 40 45 45 60"
 spells '2027-02-01 22:00 9h00 5h03 13h12 2h03 0.07 18h57' '2027-02-02 22:00 2h00+ 5h27 10h30 4h45 0.40 ?'
+work_rows 4h45 1 0.07 '18h57?'
 printed '^Longest continuous rest +12h50$'
 notes "$cut_note" "$unknown_note"
 
@@ -430,7 +440,36 @@ notes "$cut_note" "$unknown_note"
 run "${zone}period 2027-10-31T00:00 2027-11-01T00:00\n$(line shift 10-31T06:00 10-31T14:00)"
 spells '2027-10-31 06:00 8h00 8h09 16h18 0h00 0.41 8h00'
 
-run "$february";  spells;  printed '^Sleep +16h18$'
+run "$february";  spells;  work_rows - 0 - -;  printed '^Sleep +16h18$'
+
+# Sleep is short if it's under 5 hours in 24.
+up_at() { run "$february$(line duty "$1" 02-02T09:00)\n$(line shift 02-02T09:00 02-02T17:00)"; }
+up_at 02-02T04:01;  printed ' 8h00 +5h00 +13h09 +2h06 ';  printed '^Work begun on short sleep +0$'
+up_at 02-02T04:00;  printed ' 8h00 +4h59 +13h08 +2h07 ';  printed '^Work begun on short sleep +1$'
+
+# It's short too if it's under 12 hours in 48. Here the duties leave two nights from 00:00, of which the second is 6h00.
+first_night_until() {
+  run "$february$(line duty 01-31T06:00 02-01T00:00)\n$(line duty "$1" 02-02T00:00)\n$(line shift 02-02T06:00 02-02T14:00)"
+}
+first_night_until 02-01T06:00;  printed ' 8h00 +6h00 +12h00 ';  printed '^Work begun on short sleep +0$'
+first_night_until 02-01T05:59;  printed ' 8h00 +6h00 +11h59 ';  printed '^Work begun on short sleep +1$'
+
+# An unknown figure is never counted, and a row with no known figure is a ? alone.
+run "${february}set lead_in 0\n$(line shift 02-01T09:00 02-01T17:00)";  work_rows 0h00 '0?' 0.39 '?'
+
+# A spell that's known to be short is counted, even if its 48 hours are unknown.
+run "${february}set lead_in 0\n$(line duty 02-01T00:00 02-02T00:00)\n$(line shift 02-02T00:00 02-02T01:00)"
+printed '^Work begun on short sleep +1\?$'
+
+# Work that began before the period isn't listed, but has the lowest alertness of its minutes in the period.
+for kind in shift call_out; do
+  run "${zone}period 2027-02-02T08:00 2027-02-03T00:00\n$(line "$kind" 02-01T22:00 02-02T09:00)"
+  spells;  work_rows - 0 0.10 -
+done
+
+# One roster is enough for each note, and it's printed once.
+last_night=$(line shift 11-02T22:00 11-03T06:00)
+agreed_with "$last_day" "$last_night" "$last_night" "$last_day";  notes "$cut_note" "$unknown_note"
 
 # A spell that ends with the period has reached its end. So has the journey home from one that's a minute shorter.
 last_shift() { run "$february$(line duty 02-01T00:00 02-01T01:00)\nshift 2027-02-02T20:00 $1 0 0 $2 0"; }
@@ -475,7 +514,7 @@ for mix in 'duty travel shift call_out' "$mostly_shifts"; do
   for seed in $(seq 300); do
     draw "$seed" "$mix"
     "$compare" "$work/roster" > "$work/out"
-    grep -E '^(Not modeled|Quick return|Cut by|Longest|Returns|Short gaps|Lost|2027-06-.. ..:)' "$work/out" |
+    grep -E '^(Not modeled|Quick return|Cut by|Longest continuous|Returns|Short gaps|Lost|2027-06-.. ..:)' "$work/out" |
       tr -s ' ' | sed -E 's/ and [0-9h]* of sleep.*//; s/^(2027[^ ]* [^ ]* [^ ]*) .*/\1/' > "$work/found"
     agrees
   done
