@@ -242,9 +242,41 @@ static void print_chart(const Roster *roster, const shiftsleep_Report *report) {
 
 enum { DAY = 24 * 60, MID_SLEEP_TOLERANCE = 15 };  // minutes
 
-// Returns the time of day at the middle of the sleep that a roster's settings give with no commitments
-// and no adaptation, or -1 if two days hold no whole sleep.
-static int64_t undisturbed_mid_sleep(const Roster *roster) {
+// Returns the time of day at the middle of the longest whole sleep in these days, or -1 if there's none.
+static int64_t undisturbed_mid_sleep(const Roster *days_off, const shiftsleep_Report *report) {
+  int64_t longest = 0, middle = -1;
+  for (size_t i = 0; i < report->timeline.size; i++) {
+    const shiftsleep_Span *span = &report->timeline.data[i];
+    bool is_whole = days_off->start < span->start && span->end < days_off->end;
+    if (span->activity == shiftsleep_Activity_asleep && is_whole && span->end - span->start > longest) {
+      longest = span->end - span->start;
+      middle = (span->start + span->end) / 2 % DAY;
+    }
+  }
+  return middle;
+}
+
+// A `usual_mid_sleep` that's out of step with the other settings makes ordinary sleep pull the body clock.
+static void check_usual_mid_sleep(const Roster *roster, int64_t found) {
+  if (roster->settings.adaptation_percent == 0 || found < 0) return;
+
+  int64_t usual = roster->settings.usual_mid_sleep, one_way = imaxabs(found - usual);
+  if (one_way > MID_SLEEP_TOLERANCE && DAY - one_way > MID_SLEEP_TOLERANCE) {
+    printf("Check setting  usual_mid_sleep is %" PRId64 ", but the other settings give %" PRId64 "\n", usual, found);
+  }
+}
+
+// Debt that the settings cause by themselves mustn't be blamed on a roster.
+static void check_sleep_need(const shiftsleep_Report *days_off) {
+  int64_t most = 0;
+  for (size_t i = 0; i < days_off->samples.size; i++) {
+    if (days_off->samples.data[i].debt > most) most = days_off->samples.data[i].debt;
+  }
+  if (most > 0) printf("Check setting  sleep_need leaves a debt of up to %s with no commitments\n", length(most).text);
+}
+
+// Runs a roster's settings for two days with no commitments and no adaptation, and warns of what that shows.
+static void check_settings(const Roster *roster) {
   Roster days_off = {
     .path = roster->path,
     .zone = shiftsleep_TimeZone_new((shiftsleep_Str){"UTC", 3}).ok,
@@ -257,30 +289,10 @@ static int64_t undisturbed_mid_sleep(const Roster *roster) {
 
   shiftsleep_Heap heap = {.limit = memory_limit};
   shiftsleep_Report report = simulate(&days_off, &heap);
-  int64_t longest = 0, middle = -1;
-  for (size_t i = 0; i < report.timeline.size; i++) {
-    const shiftsleep_Span *span = &report.timeline.data[i];
-    bool is_whole = days_off.start < span->start && span->end < days_off.end;
-    if (span->activity == shiftsleep_Activity_asleep && is_whole && span->end - span->start > longest) {
-      longest = span->end - span->start;
-      middle = (span->start + span->end) / 2 % DAY;
-    }
-  }
+  check_usual_mid_sleep(roster, undisturbed_mid_sleep(&days_off, &report));
+  check_sleep_need(&report);
   shiftsleep_free_heap(&heap);
   free_roster(&days_off);
-  return middle;
-}
-
-// A `usual_mid_sleep` that's out of step with the other settings makes ordinary sleep pull the body clock.
-static void check_usual_mid_sleep(const Roster *roster) {
-  if (roster->settings.adaptation_percent == 0) return;
-  int64_t usual = roster->settings.usual_mid_sleep, found = undisturbed_mid_sleep(roster);
-  if (found < 0) return;
-
-  int64_t one_way = imaxabs(found - usual);
-  if (one_way > MID_SLEEP_TOLERANCE && DAY - one_way > MID_SLEEP_TOLERANCE) {
-    printf("Check setting  usual_mid_sleep is %" PRId64 ", but the other settings give %" PRId64 "\n", usual, found);
-  }
 }
 
 // Whether any of a commitment, from getting ready to winding down, is in the period or its lead-in.
@@ -339,7 +351,7 @@ static void print_spells(const Roster *roster, const shiftsleep_Report *report) 
 }
 
 static void print_findings(const Roster *roster, const shiftsleep_Report *report, const Gaps *gaps) {
-  check_usual_mid_sleep(roster);
+  check_settings(roster);
   print_not_modeled(roster);
   print_gaps(roster, report, gaps->quick_returns, "Quick return", "between shifts");
   print_gaps(roster, report, gaps->around_calls, "Cut by a call", "off");

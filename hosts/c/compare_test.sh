@@ -336,7 +336,7 @@ with_settings() { run "$february$(printf 'set %s\n' 'debt_effect 0' "$@")"; }
 
 # Expects the last output to warn that usual_mid_sleep is $1 and not $2, or without them not to warn.
 warning() {
-  sed -n '/^Check setting/p' "$work/out" > "$work/listed"
+  sed -n '/^Check setting  usual_mid_sleep/p' "$work/out" > "$work/listed"
   if [ $# != 0 ]; then echo "Check setting  usual_mid_sleep is $1, but the other settings give $2"; fi | diff -u - "$work/listed"
 }
 
@@ -363,6 +363,28 @@ with_settings 'pressure_rise 8' 'pressure_fall 3' 'low_point 480';  warning 186 
 with_settings 'pressure_rise 8' 'pressure_fall 2' 'low_point 0';    warning 186 1317  # A longer one touches the end.
 with_settings 'rhythm_strength 0' 'wake_at 0';         warning  # The worker never wakes.
 with_settings 'rhythm_strength 0' 'fall_asleep_at 1';  warning  # They never sleep.
+
+# Expects the last output's first roster to have exactly these findings.
+findings() {
+  sed '1,/^z asleep/d; /^Roster/,$d; /^$/d' "$work/out" > "$work/listed"
+  for finding; do echo "$finding"; done | diff -u - "$work/listed"
+}
+owes() { echo "Check setting  sleep_need leaves a debt of up to $1 with no commitments"; }
+
+# Debt that the settings cause is warned of, with or without adaptation.
+run "$february";                                                  findings
+run "${february}set sleep_need 540";                              findings "$(owes 2h12)";  printed '^Sleep +17h22$'
+run "${february}set sleep_need 540\nset adaptation_percent 0";    findings "$(owes 2h12)"
+agreed_with 'set sleep_need 540' '';                              differing 'sleep_need 540 480'
+
+# Undisturbed nights are 489 minutes long. Debt is warned of even if it has no effect, and after usual_mid_sleep.
+with_settings 'sleep_need 489';                  findings
+with_settings 'sleep_need 490' 'debt_days 1';    findings "$(owes 0h01)"
+with_settings 'sleep_need 490' 'low_point 360'
+findings 'Check setting  usual_mid_sleep is 186, but the other settings give 306' "$(owes 0h07)"
+
+# It's warned of too if there's no sleep to check usual_mid_sleep by.
+with_settings 'rhythm_strength 0' 'fall_asleep_at 1' 'low_alertness_below 0';  findings "$(owes 56h00)"
 
 # The roster's own zone, period, lead-in and commitments don't affect the check. Its findings come in this order.
 run "zone Asia/Kathmandu\nperiod 2027-06-01T09:00 2027-06-02T09:00

@@ -113,7 +113,6 @@ BEGIN {
   for (n = 3; n <= last_line; n++) draw_commitment(n)
   lead_in = near_hour(12)
   print "set lead_in", lead_in > roster
-  print "set adaptation_percent 0" > roster  # No figure here depends on it, and it saves the caller a month's run.
   list_not_modeled()
   quick_returns = list_quick_returns()
   gaps_around_calls = list_gaps_around_calls()
