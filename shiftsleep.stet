@@ -8,6 +8,7 @@ import ./calendar { Minute, TimeZone }
 import ./clashes { Clash }
 import ./model { Settings }
 import ./periods { Period, Span, Totals }
+import ./recent_sleep
 import ./roster { Activity, Commitment }
 import ./spells { Spell }
 import ./worker { Sample }
@@ -103,6 +104,14 @@ export fn simulate(scenario: Scenario, zone: TimeZone, settings: Settings) -> Re
   // threshold.
   claim if succeeds {
     early_sleeps_have_a_cause(result.samples, scenario, settings)
+  }
+
+  // **The debt is what the minutes show,** lead-in included.
+  claim if succeeds {
+    run = whole_run(scenario, zone, settings)
+    every at, sample in result.samples {
+      sample.debt == recent_sleep.debt_at(run, settings.lead_in + at, settings)
+    }
   }
 
   // **The body clock never jumps,** even when the wall clock does.

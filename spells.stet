@@ -36,6 +36,8 @@ pub fn find(run: [Sample], lead_in: Size, start: Minute, was_at_work: Bool) -> L
   var spells = List<Spell>(), one_day = SleepWindow(), two_days = SleepWindow()
   var last_asleep: Int? = none, searched = 0
   for period in work {
+    invariant one_day.is_count_of(run) and two_days.is_count_of(run)
+
     if period.start == start and was_at_work { continue }
 
     first = lead_in + period.start - start
@@ -60,6 +62,11 @@ pub fn find(run: [Sample], lead_in: Size, start: Minute, was_at_work: Bool) -> L
 }
 
 fn slept_before(run: [Sample], at: Size, minutes: Size, edit window: SleepWindow) -> Int? {
+  require at <= run.size
+  proved require window.is_count_of(run)
+
+  claim window.is_count_of(run)
+
   if at < minutes { none } else { window.move_to(run, at - minutes, at) }
 }
 

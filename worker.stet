@@ -37,6 +37,10 @@ pub fn live(
   claim result.size == planned.size
   claim every at in 0..result.size { keeps_to(planned[at], result[at].activity) }
   claim every at in 0..result.size { sleeps_when_sleepy(result, at, settings) }
+  claim every at in 0..result.size {
+    result[at].debt == recent_sleep.debt_at(result, at, settings)
+  }
+
   claim every at in 1..result.size {
     drifts_gradually(result[at - 1], result[at], start + at, zone, settings)
   }
@@ -72,7 +76,13 @@ pub fn live(
         and body_clock.is_gradual(before, worker.clock.offset, settings)
     }
 
-    // Both rules hold so far.
+    invariant window.is_count_of(samples)
+
+    // The rules hold so far.
+    invariant every at in 0..done {
+      samples[at].debt == recent_sleep.debt_at(samples, at, settings)
+    }
+
     invariant every at in 0..done { sleeps_when_sleepy(samples, at, settings) }
     invariant every at in 1..done {
       drifts_gradually(samples[at - 1], samples[at], start + at, zone, settings)
