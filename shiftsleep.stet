@@ -167,6 +167,27 @@ export fn simulate(scenario: Scenario, zone: TimeZone, settings: Settings) -> Re
     )
   }
 
+  // **Exact spells.** Whether the first began earlier goes by the commitments, whatever the
+  // lead-in.
+  claim if succeeds {
+    spells.are_spells_of(
+      result.spells,
+      result.samples,
+      scenario.start,
+      any c in scenario.commitments {
+        c.kind is :shift | :call_out and c.start < scenario.start <= c.end
+      },
+    )
+  }
+
+  // Their figures are what the minutes show, and are unknown just when the minutes don't show them.
+  claim if succeeds {
+    run = whole_run(scenario, zone, settings)
+    every spell in result.spells {
+      spells.has_own_figures(spell, run, scenario.start - settings.lead_in)
+    }
+  }
+
   Scenario { start, end, commitments } = scenario
   if end <= start { fail :empty_scenario }
 
