@@ -35,7 +35,6 @@ pub fn find(run: [Sample], lead_in: Size, start: Minute, was_at_work: Bool) -> L
   var spells = List<Spell>(), one_day = SleepWindow(), two_days = SleepWindow()
   var woke: Size? = none
   for at, sample in run {
-    invariant one_day.is_count_of(run) and two_days.is_count_of(run)
     invariant if woke is some(then) {
       is_last_waking(run, then, at)
     } else {

@@ -76,14 +76,14 @@ pub fn live(
         and body_clock.is_gradual(before, worker.clock.offset, settings)
     }
 
-    invariant window.is_count_of(samples)
-
     // The rules hold so far.
     invariant every at in 0..done {
       samples[at].debt == recent_sleep.debt_at(samples, at, settings)
     }
 
     invariant every at in 0..done { sleeps_when_sleepy(samples, at, settings) }
+
+    // So does the limit on the body clock.
     invariant every at in 1..done {
       drifts_gradually(samples[at - 1], samples[at], start + at, zone, settings)
     }
