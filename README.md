@@ -1,7 +1,8 @@
 # Sleep Between the Shifts
 A library for C that steps an imagined worker's sleep pressure and body clock through a roster, a
 minute at a time. Give it shifts, call-outs, travel, family duties and an expert's settings. It
-returns a timeline, the periods of rest, time off and low alertness, and the commitments that clash.
+returns a timeline, the periods of rest, time off and low alertness, the commitments that clash,
+and what the worker brings to each spell of work.
 It's for comparing rosters. It says nothing about a real person, and draws no legal conclusion.
 
 ## Try it
@@ -14,12 +15,14 @@ That prints [examples/comparison.txt](examples/comparison.txt), which has days l
 
                00       03       06       09       12       15       18       21
     2027-10-27 zzzzzzzzzzzzzzzzzz...+++DDt..........++tttWWWWWWWWWWWWWWWWWWWWWWWWttt---
-    2027-10-28 zzzzzzzzzzzzz++tttWWWWWWWWWWWWWWWWWWWWWWWWttt---...............zzzzzzzzz
-    2027-10-29 zzC-zzzzttCCCCtt-zzzz+++DDt......zzz....................................
+    2027-10-28 zzzzzzzzzzzzz++tttWWWWWWWWWWWWWWWWWWWWWWWWttt---............zzzzzzzzzzzz
+    2027-10-29 zzC-zzzzttCCCCtt-zzzz+++DDtzzzz.......................................zz
     z asleep  . free  + getting ready  - winding down  D duty  t travel  W work  C call-out
 
     Quick return   2027-10-27 22:00  8h00 between shifts, with 1h30 of travel and 4h50 of sleep
-    Cut by a call  2027-10-28 14:00  10h40 off, with 0h45 of travel and 3h52 of sleep
+    Cut by a call  2027-10-28 14:00  10h40 off, with 0h45 of travel and 4h48 of sleep
+    Work                  Length  Slept in 24h  in 48h    Debt  Lowest alertness  Awake by home
+    2027-10-28 06:00        8h00          4h52   14h20    3h04              0.54          10h10
 
 A quick return is under 11 hours between two shifts. If the two span 13 hours or less, from first start
 to last end, the gap is taken for a split shift's break, and isn't listed or counted. That's a rule of
@@ -28,8 +31,9 @@ has the exact rules for each finding.
 
 If the rosters' settings aren't all the same, `Settings that differ` lists them under the table.
 `Not modeled` lists the commitments that miss the period and its lead-in, such as one with a mistyped year.
-A `+` after the longest rest means that the period cuts it, so it may be longer.
-`Check setting` warns that `usual_mid_sleep` is out of step with the other settings.
+A `+` after the longest rest or a spell's length means that the period cuts it, so it may be longer.
+`Check setting` warns that `usual_mid_sleep` is out of step with the other settings, or that they leave a
+sleep debt even with no commitments.
 
 A roster file has these lines, and `#` begins a comment. Times are local, as in `2027-10-25T06:30`.
 If the clocks show one twice, end it with `a` for the first or `b` for the second.
@@ -40,6 +44,31 @@ If the clocks show one twice, end it with `a` for the first or `b` for the secon
 | `period START END` | What to report on. |
 | `KIND START END READY THERE BACK WIND_DOWN` | A `shift`, `call_out`, `duty` or `travel`, with the minutes spent getting ready, traveling each way and winding down. |
 | `set NAME VALUE` | One of the settings in [model.stet](model.stet). |
+
+## Sleep debt, and what the worker brings to work
+The debt is how far the worker's recent sleep falls short of what they need. By default they need 8 hours
+a day (`sleep_need`), and the last 7 days count (`debt_days`). So someone who has slept 53 hours in the last
+week, and not 56, has a debt of 3 hours. Debt makes them sleepier and less alert, so they fall asleep sooner
+and sleep longer when the roster lets them. `debt_effect` says by how much, and at 0 the debt is only shown.
+
+- **A short night drops out after `debt_days`,** whether or not it was made up. So does a long one. A debt
+  that has gone doesn't show that the worker has recovered.
+- **Put the weeks before the period in the roster.** The model runs through them first, in its lead-in, and
+  takes any day with no commitments for a day off. Leave them out, and the worker arrives well rested.
+- **Heed a warning on `sleep_need`.** It means that the settings cause debt by themselves, and that debt
+  can't be blamed on the roster.
+
+A spell of work is shifts and call-outs, joined where they touch or overlap. Each that begins in the period
+has a line, with the sleep in the 24 and the 48 hours before it, the debt as it begins, and its lowest
+alertness. `Awake by home` is the time from the end of the last sleep, however short, to the end of the spell
+and of any travel that runs straight on from it.
+
+`Work begun on short sleep` counts the spells that are known to follow under 5 hours of sleep in 24, or under
+12 in 48. **Those 5 and 12 hours are rules of thumb,** and not a legal or medical test.
+
+A `?` is a figure that the period and its lead-in don't show, and it's never guessed. After a figure in the
+comparison, it means that the row draws on such an unknown, so the true figure may be greater. A `-` means
+that there was nothing to measure.
 
 ## Call it from your own C
 Start from [examples/one_night.c](examples/one_night.c). out/shiftsleep.h describes every field.
@@ -57,7 +86,9 @@ distorts a change: moving only `low_point` by two hours moves sleep by four. To 
 settings in UTC for two days from midnight, with no commitments, `adaptation_percent` 0 and a 28-day
 lead-in. Take the middle of the longest sleep that touches neither end, in minutes after midnight.
 `undisturbed_mid_sleep` in [compare.c](hosts/c/compare.c) does that, and the caller warns if the setting
-is over 15 minutes from it.
+is over 15 minutes from it. Any `debt` in those two days' samples is caused by the settings alone.
+
+In the report's `spells`, a figure that's unknown has `is_some` false.
 
 A report takes about 23 MB for each year of its lead-in and scenario, and a tenth of a second or so.
 Sleep or commitments that change every few minutes take more. Set the heap's `limit` if people type the dates.
@@ -68,6 +99,7 @@ fitted to any data.
 - **Pressure** rises toward 1 while awake and falls toward 0 while asleep, exponentially (time
   constants of 18.2 and 4.2 hours).
 - **Sleepiness** is pressure plus a daily cosine (±0.12), which peaks at 04:00 on the body clock.
+  Each hour of sleep debt adds to it (0.01).
 - **Sleep** begins in a free minute when sleepiness reaches a threshold (0.65). It ends at a lower one
   (0.17), or when a commitment needs the worker up. For a while after that (4 hours), less is enough
   to go back to sleep (0.3).
@@ -76,9 +108,8 @@ fitted to any data.
 - **Alertness** is 1 less sleepiness and the grogginess of waking (up to 0.4, with a time constant of
   half an hour). It's low when the worker is awake and it's under a threshold (0.3).
 
-It has no planned naps, caffeine, light or noise, and no debt that builds up over weeks: one full
-sleep clears nearly all the pressure. So a run of short nights shows more in the hours slept than in
-low alertness.
+It has no planned naps, caffeine, light or noise. One full sleep clears nearly all the pressure, so it's
+the debt that carries a run of short nights forward, and only for `debt_days`.
 
 ## What's proved
 For every scenario, zone and choice of settings, when `simulate` returns a report:
@@ -99,6 +130,11 @@ For every scenario, zone and choice of settings, when `simulate` returns a repor
   the nearest 24th of a second. Which way it moves, and its effect on sleepiness, are only tested.
 - The periods of rest, time off and low alertness cover exactly the minutes that qualify, and none is
   cut in two. For low alertness, that goes by the alertness in the samples.
+- Each sample's debt is exactly the shortfall that the minutes before it show, lead-in included. Its effect
+  on sleepiness is only tested.
+- The spells are exactly the stretches of work that begin in the scenario, in order. Each one's sleep in 24
+  and 48 hours, debt, lowest alertness and time awake by home are what the samples show, lead-in included.
+  A figure is unknown exactly when the run doesn't reach far enough, or has no sleep to count from.
 
 `simulate` reports a failure exactly when the scenario or a commitment doesn't end after it starts.
 
@@ -121,13 +157,15 @@ These are compared with a separate plain model: the numbers for pressure, sleepi
 body clock's lag; telling getting ready from winding down;
 the scenario's total of low alertness; and the clashes. That's done on random rosters,
 settings and lead-ins, across ten changes of the clocks in nine zones. Some are behind UTC or off it by
-part of an hour, and one crosses the date line.
+part of an hour, and one crosses the date line. Random rosters and settings also test that with
+`debt_effect` 0, the debt changes nothing else in the samples.
 
 The date and the showing that `to_wall_time` gives, the defaults and the C programs have tests of their
 own. Nothing in the C code is proved. Its quick returns, short gaps around calls, commitments that
-weren't modeled, longest rest and total lost to clashes are compared with a plain count on drawn rosters.
+weren't modeled, longest rest, total lost to clashes, and each spell's start and length are compared with a
+plain count on drawn rosters.
 Drawn rosters also test that call-outs never change the quick returns, and that adjoining periods list
-each gap once. Each setting is tested to show when it differs. The check of `usual_mid_sleep` is tested
-on examples.
+each gap once. Each setting is tested to show when it differs. The two checks of the settings, the rest of
+a spell's line and the comparison's four rows on work are tested on examples.
 
 Whether the model fits real sleep is a question for the expert.
