@@ -479,6 +479,10 @@ first_night_until 02-01T05:59;  printed ' 8h00 +6h00 +11h59 ';  printed '^Work b
 # An unknown figure is never counted, and a row with no known figure is a ? alone.
 run "${february}set lead_in 0\n$(line shift 02-01T09:00 02-01T17:00)";  work_rows 0h00 '0?' 0.39 '?'
 
+# One unknown marks its own row and brings the note, even if every later figure is known.
+run "${february}set lead_in 1440\n$(line shift 02-01T09:00 02-01T17:00)\n$(line shift 02-02T09:00 02-02T17:00)"
+printed '^Work begun on short sleep +0\?$';  printed '^Longest awake by home +[0-9h]+$';  notes "$unknown_note"
+
 # A spell that's known to be short is counted, even if its 48 hours are unknown.
 run "${february}set lead_in 0\n$(line duty 02-01T00:00 02-02T00:00)\n$(line shift 02-02T00:00 02-02T01:00)"
 printed '^Work begun on short sleep +1\?$'
@@ -514,6 +518,11 @@ done <<END
 1     0.001 -0.01
 1     0.25  -0.25
 END
+
+# This leaves an alertness of 0.58, which times 100 comes to just under 58.
+run "${february}set lead_in 0\nset starting_pressure 0.42000000000000004\nset rhythm_strength 0
+  $(line shift 02-01T00:00 02-01T00:01)"
+spells '2027-02-01 00:00 0h01 ? ? 0h00 0.58 ?'
 
 # The columns stay in line for the longest of figures.
 run "${zone}period 2027-01-01T00:00 2029-01-01T00:00\nset sleep_need 1439\nset debt_days 28\nset debt_effect 1
