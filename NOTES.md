@@ -1,8 +1,10 @@
 # Notes
 
 ## Open questions about the spec
-- Should `Work begun on short sleep` end in `?` for a spell that's known to be short by its 24 hours, but
-  whose 48 are unknown? The count is then certain. For now it does, since the row draws on both figures.
+- Should a worker who lies down for a nap sleep through all of its time, however wide awake they are? Rule 3
+  forbids that, so for now a nap begins only at `resume_at`, the lowest threshold at which any sleep does, and
+  ends early if the worker is rested. So it can be shorter than `nap_length`, or not happen. Is `resume_at`
+  the right threshold, or should the expert have a separate one for naps?
 
 ## Rules that must always hold
 1. Every minute belongs to exactly one activity, including on nights when the clocks change.
@@ -19,6 +21,8 @@
 11. The debt and each spell's figures are exactly what the minutes show, lead-in included. An unknown is
     never guessed.
 12. With `debt_effect` 0, the debt changes no other figure.
+13. With `nap_length` 0, or with no night shift, there's no nap, and every figure is as in a model without naps.
+14. A call-out is never foreseen: the worker takes no nap on account of one.
 
 ## Other rules that a user would notice
 - Commitments that overlap aren't refused. The most pressing activity gets the minute, and the clash is
@@ -35,14 +39,22 @@
   journey to a call-out.
 - A call-out starts when its work does. The phone rings earlier by its `get_ready` and `travel_before`.
 - Being on standby isn't an activity, and doesn't disturb sleep until a call comes.
-- The worker never plans ahead. They don't go to bed early for an early shift, and may doze off a
-  few minutes before they have to be up.
+- Apart from naps, the worker never plans ahead. They don't go to bed early for an early shift, and may
+  doze off a few minutes before they have to be up.
+- The time for a nap is the `nap_length` real minutes before the worker has to be up for a night shift. That's
+  a shift, judged by itself, that starts from 18:00 to 01:59 on the local clock and lasts at least 6 real hours.
+- Any commitment takes its minutes from a nap, even winding down. The nap isn't moved or made up, and that's
+  no clash. The worker lies down in whatever minutes of it are free.
+- In a nap's time, `resume_at` is enough to fall asleep, whatever `resume_within` is. A worker who's already
+  asleep sleeps on until they're rested or needed. If they wake rested, they sleep again only at `resume_at`.
+- A night shift that ends a nap has cut a sleep short, so the lower threshold applies as after any other.
 - The lower threshold applies from the minute that a commitment ends a sleep, unless the worker is
   rested by then. It lapses once they have slept again and woken by themselves. Setting `resume_within`
-  to 0 turns it off, and a call at 02:00 may then keep them up until the next evening.
+  to 0 turns that off, and a call at 02:00 may then keep them up until the next evening.
 - A commitment has to last at least a minute, so a shorter call is entered as one minute.
 - The model first runs through a lead-in, of 28 days by default. Commitments count there too, but
   those before it or after the scenario's end don't affect the model, and only the scenario is reported.
+  The exception is a night shift after the end whose nap begins before it.
 - Sleep begins and ends on whole minutes, so the routine that the lead-in settles into can differ by
   about two minutes with the time that it starts. Give rosters the same start to compare them exactly.
 - As a minute begins, the debt is `debt_days` times `sleep_need`, less the sleep in that many days of 24
@@ -75,7 +87,8 @@
   the rosters. One that's left out has its default, and two different values are never printed alike.
   Settings are what `set` can change, so the zone and the period's dates aren't among them.
 - `Not modeled` lists the lines of the commitments that have no minute, from getting ready to winding
-  down, in the period or its lead-in. Consecutive lines are joined into ranges.
+  down, in the period or its lead-in. The time for a night shift's nap counts too, whether or not it's slept.
+  Consecutive lines are joined into ranges.
 - The longest rest has a `+` if any rest of that length touches the period's start or end. A note
   straight under the table says what that means, or a spell's `+`. The note on `?` comes after it.
 - `usual_mid_sleep` is the expert's to set, and is never changed for them. To check it, the caller runs
@@ -92,4 +105,5 @@
   rows on spells go by those that are listed.
 - A row that draws on an unknown figure ends in `?`. That stands alone if `Longest awake by home` has no
   known figure, but a count is always a figure, as in `0?`. Otherwise a greatest or lowest of nothing is `-`.
+- `Work begun on short sleep` ends in `?` even if the spell whose 48 hours are unknown is short by its 24.
 - The caller refuses to compare periods of different lengths, and any that needs over 2 GB, or about 85 years.
