@@ -15,6 +15,8 @@ pub type Percent = Int where 0 <= it <= 100
 
 pub type DebtDays = Int where 1 <= it <= 28
 
+pub type NapMinutes = Int where 0 <= it <= 240
+
 // Sleepiness is sleep pressure plus the body's daily rhythm and the effect of any sleep debt. With
 // the defaults, a worker with no commitments sleeps from about 23:00 to 07:10.
 pub data Settings {
@@ -31,7 +33,7 @@ pub data Settings {
   fall_asleep_at: Level = 0.65,
   // They wake by themselves when it's down to this.
   wake_at: Level = 0.17,
-  // If a commitment woke them, this much is enough to go back to sleep.
+  // If a commitment woke them, this much is enough to go back to sleep. It's enough for a nap too.
   resume_at: Level = 0.3,
   // For how long after they were woken `resume_at` applies.
   resume_within: Minutes = 240,
@@ -63,6 +65,9 @@ pub data Settings {
   debt_days: DebtDays = 7,
   // How much each hour of debt adds to sleepiness.
   debt_effect: Level = 0.01,
+  // The minutes that the worker lies down for, just before they have to be up for a night shift.
+  // At 0 there are no naps.
+  nap_length: NapMinutes = 0,
 } where wake_at < resume_at <= fall_asleep_at
 
 // Returns illustrative settings, for an expert to change.

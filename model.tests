@@ -8,4 +8,5 @@ test "callers get the defaults that README.md and NOTES.md give" {
   expect (s.adaptation_percent, s.max_delay_per_day, s.max_advance_per_day) == (50, 90, 60)
   expect (s.grogginess, s.grogginess_fade, s.low_alertness_below) == (0.4, 0.5, 0.3)
   expect (s.sleep_need, s.debt_days, s.debt_effect) == (8 * 60, 7, 0.01)
+  expect s.nap_length == 0
 }

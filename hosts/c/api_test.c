@@ -78,6 +78,13 @@ static void values_out_of_range_stop_only_the_call(void) {
   settings = defaults;
   settings.wake_at = settings.fall_asleep_at;
   EXPECT(stops(day, settings, "wake_at < resume_at"));
+  settings = defaults;
+  settings.nap_length = -1;
+  EXPECT(stops(day, settings, "NapMinutes"));
+  settings.nap_length = 241;
+  EXPECT(stops(day, settings, "NapMinutes"));
+  settings.nap_length = 240;
+  EXPECT(!stops(day, settings, ""));
   EXPECT(stops(day, (shiftsleep_Settings){0}, "Hours"));
 
   shift.travel_before = -1;

@@ -54,6 +54,8 @@ refused "${head}set debt_days 0" 'out of range'
 refused "${head}set debt_days 29" 'out of range'
 refused "${head}set debt_effect 1.01" 'out of range'
 refused "${head}set debt_effect -0.01" 'out of range'
+refused "${head}set nap_length 241" 'out of range'
+refused "${head}set nap_length -1" 'bad:3: expected a whole number'
 
 # A time is refused if any one of its characters is missing, or is something that can't be there.
 for place in $(seq 16); do
@@ -274,7 +276,7 @@ agreed_with 'set sleep_memory 5258439359' 'set sleep_memory 5258439360';  differ
 
 # None of the library's settings is hidden.
 sed -En 's/^  ([a-z_]+): [A-Za-z]+ = (.*),$/\1 \2/p' model.stet > "$work/defaults"
-[ $(wc -l < "$work/defaults") = 21 ]
+[ $(wc -l < "$work/defaults") = 22 ]
 while read -r name default; do
   case $default in
     *.*) changed=${default}1 ;;

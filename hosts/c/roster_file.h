@@ -25,7 +25,8 @@
   DO(max_advance_per_day, whole) \
   DO(sleep_need, whole)          \
   DO(debt_days, whole)           \
-  DO(debt_effect, real)
+  DO(debt_effect, real)          \
+  DO(nap_length, whole)
 
 typedef struct {
   const char *path;

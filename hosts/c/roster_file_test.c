@@ -43,7 +43,7 @@ static void every_setting_is_read(void) {
     "set starting_pressure 0.01\nset pressure_rise 0.02\nset pressure_fall 0.03\n"
     "set wake_at 0.04\nset resume_at 0.05\nset fall_asleep_at 0.06\nset grogginess 0.07\n"
     "set grogginess_fade 0.08\nset low_alertness_below 0.09\nset rhythm_strength 0.11\n"
-    "set sleep_need 9\nset debt_days 10\nset debt_effect 0.12\n");
+    "set sleep_need 9\nset debt_days 10\nset debt_effect 0.12\nset nap_length 11\n");
 
   shiftsleep_Settings s = roster.settings;
   EXPECT(s.lead_in == 1 && s.resume_within == 2 && s.low_point == 3 && s.usual_mid_sleep == 4);
@@ -51,7 +51,7 @@ static void every_setting_is_read(void) {
   EXPECT(s.starting_pressure == 0.01 && s.pressure_rise == 0.02 && s.pressure_fall == 0.03);
   EXPECT(s.wake_at == 0.04 && s.resume_at == 0.05 && s.fall_asleep_at == 0.06 && s.grogginess == 0.07);
   EXPECT(s.grogginess_fade == 0.08 && s.low_alertness_below == 0.09 && s.rhythm_strength == 0.11);
-  EXPECT(s.sleep_need == 9 && s.debt_days == 10 && s.debt_effect == 0.12);
+  EXPECT(s.sleep_need == 9 && s.debt_days == 10 && s.debt_effect == 0.12 && s.nap_length == 11);
   free_roster(&roster);
 }
 

@@ -1,0 +1,40 @@
+// Sets time aside for a nap before each night shift. Whether it's slept is for the worker's
+// sleepiness to decide.
+
+import ./calendar { RunMinute, TimeZone }
+import ./model { NapMinutes, Settings }
+import ./roster { Activity, Commitment }
+
+const earliest_start = 18 * 60
+const latest_start = 1 * 60 + 59
+const shortest_night = 6 * 60
+
+// Returns the minutes that the worker lies down for, just before they have to be up for a
+// commitment. That's `nap_length` for a night shift, and 0 for anything else.
+export fn nap_before(commitment: Commitment, zone: TimeZone, settings: Settings) -> NapMinutes {
+  if settings.nap_length > 0 and is_night_shift(commitment, zone) { settings.nap_length } else { 0 }
+}
+
+fn is_night_shift(c: Commitment, zone: TimeZone) -> Bool {
+  if c.kind != :shift or c.end - c.start < shortest_night { return false }
+
+  wall = zone.to_wall_time(c.start)
+  time_of_day = wall.hour * 60 + wall.minute
+  time_of_day >= earliest_start or time_of_day <= latest_start
+}
+
+// Plans sleep for the free minutes of each nap. `planned` begins at `start`.
+pub fn add_to_plan(
+  edit planned: [Activity],
+  start: RunMinute,
+  commitments: [Commitment],
+  zone: TimeZone,
+  settings: Settings,
+) {
+  for c in commitments {
+    up = c.up_at() - start
+    for at in max(up - nap_before(c, zone, settings), 0)..min(up, planned.size) {
+      if planned[at] == :free { planned[at] = :asleep }
+    }
+  }
+}
