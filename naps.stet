@@ -38,3 +38,22 @@ pub fn add_to_plan(
     }
   }
 }
+
+// The rule for when the worker lies down. It goes by the commitments' own fields and the zone's
+// offset, and shares nothing with the code above.
+pub spec fn is_nap_time(
+  commitments: [Commitment],
+  minute: Int,
+  zone: TimeZone,
+  settings: Settings,
+) -> Bool {
+  any c in commitments {
+    is_night_work(c, zone)
+      and 0 < c.start - c.travel_before - c.get_ready - minute <= settings.nap_length
+  }
+}
+
+spec fn is_night_work(c: Commitment, zone: TimeZone) -> Bool {
+  local_seconds = (c.start * 60 + zone.offset_at(c.start)).floor_mod(86_400)
+  c.kind == :shift and c.end - c.start >= 360 and not 2 * 3600 <= local_seconds < 18 * 3600
+}

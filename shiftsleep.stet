@@ -7,6 +7,7 @@ part proofs/shiftsleep
 import ./calendar { Minute, TimeZone }
 import ./clashes { Clash }
 import ./model { Settings }
+import ./naps
 import ./periods { Period, Span, Totals }
 import ./recent_sleep
 import ./roster { Activity, Commitment }
@@ -97,13 +98,13 @@ export fn simulate(scenario: Scenario, zone: TimeZone, settings: Settings) -> Re
     run.size == settings.lead_in + result.samples.size
       and identical(result.samples, run[settings.lead_in..])
       and meets_demands(run, scenario, settings.lead_in)
-      and every at in 0..run.size { worker.sleeps_when_sleepy(run, at, settings) }
+      and sleeps_by_the_rule(run, scenario, zone, settings)
   }
 
   // So a worker whom no commitment has lately disturbed is never put to bed under the full
-  // threshold.
+  // threshold, except for a night shift's nap.
   claim if succeeds {
-    early_sleeps_have_a_cause(result.samples, scenario, settings)
+    early_sleeps_have_a_cause(result.samples, scenario, zone, settings)
   }
 
   // **The debt is what the minutes show,** lead-in included.
@@ -195,7 +196,7 @@ export fn simulate(scenario: Scenario, zone: TimeZone, settings: Settings) -> Re
   if commitments.find_where(c => c.end <= c.start) is some(index) { fail :empty_commitment(index) }
 
   var samples = whole_run(scenario, zone, settings)
-  proof wakings_have_a_cause(samples, scenario, settings)
+  proof wakings_have_a_cause(samples, scenario, zone, settings)
   was_at_work = roster.is_at_work(commitments, start - 1)
   work = spells.find(samples, settings.lead_in, start, was_at_work)
   samples.remove_range(0, settings.lead_in)
@@ -230,7 +231,9 @@ fn whole_run(scenario: Scenario, zone: TimeZone, settings: Settings) -> List<Sam
   require scenario.start < scenario.end
 
   start = scenario.start - settings.lead_in
-  worker.live(roster.plan(scenario.commitments, start, scenario.end), start, zone, settings)
+  var planned = roster.plan(scenario.commitments, start, scenario.end)
+  naps.add_to_plan(edit planned, start, scenario.commitments, zone, settings)
+  worker.live(planned, start, zone, settings)
 }
 
 fn has_low_alertness(sample: Sample, settings: Settings) -> Bool {
@@ -242,19 +245,40 @@ spec fn is_clear_of(c: Commitment, start: Int, end: Int) -> Bool {
   end <= c.start - c.travel_before - c.get_ready or c.end + c.travel_after + c.wind_down <= start
 }
 
-// A sleep that begins under the full threshold has a commitment in the `resume_within` minutes
-// before it.
+// `run` includes the lead-in.
+spec fn sleeps_by_the_rule(
+  run: [Sample],
+  scenario: Scenario,
+  zone: TimeZone,
+  settings: Settings,
+) -> Bool {
+  every at in 0..run.size {
+    minute = scenario.start - settings.lead_in + at
+    worker.sleeps_when_sleepy(
+      run,
+      at,
+      naps.is_nap_time(scenario.commitments, minute, zone, settings),
+      settings,
+    )
+  }
+}
+
+// A sleep that begins under the full threshold is a nap, or has a commitment in the `resume_within`
+// minutes before it.
 spec fn early_sleeps_have_a_cause(
   samples: [Sample],
   scenario: Scenario,
+  zone: TimeZone,
   settings: Settings,
 ) -> Bool {
   every at in 1..samples.size {
     minute = scenario.start + at
     if samples[at].activity == :asleep and samples[at - 1].activity != :asleep {
-      samples[at].sleepiness >= settings.fall_asleep_at or any c in scenario.commitments {
-        not is_clear_of(c, minute - settings.resume_within, minute)
-      }
+      samples[at].sleepiness >= settings.fall_asleep_at
+        or naps.is_nap_time(scenario.commitments, minute, zone, settings)
+        or any c in scenario.commitments {
+          not is_clear_of(c, minute - settings.resume_within, minute)
+        }
     }
   }
 }

@@ -301,3 +301,93 @@ test "the time awake is unknown until the worker has slept" {
   found = spells_of(days, Settings { lead_in: 0 })
   expect found.map(spell => spell.awake_by_home is none) == [true, false]
 }
+
+const napping = Settings { nap_length: 90 }
+
+fn the_night() -> Commitment { shift(at(2, 1, 22), at(2, 2, 6), 45) }
+
+// Lists the sleeps from 1 February until `end`, apart from the one that the day begins with.
+fn sleeps_until(
+  end: Minute,
+  commitments: [Commitment],
+  settings: Settings = napping,
+) -> List<Text> {
+  spans = run(at(2, 1, 0), end, commitments, settings).timeline
+  spans[1..]
+    .filter(span => span.activity == :asleep)
+    .map(span => "{clock_time(span.start)}-{clock_time(span.end)}")
+}
+
+test "the worker naps until they have to be up for a night shift" {
+  expect sleeps_until(at(2, 2, 18), [the_night()]) == ["19:05-20:35", "07:45-12:06"]
+}
+
+test "a nap is part of the rest around it, and pulls the body clock" {
+  with_nap = run(at(2, 1, 12), at(2, 2, 6), [the_night()], napping)
+  expect times(with_nap.rests) == ["12:00-20:35"] and with_nap.rests[0].minutes.asleep == 90
+  without = run(at(2, 1, 12), at(2, 2, 6), [the_night()])
+  expect without.samples[17 * 60].body_clock_lag.abs() < 1.0
+  expect with_nap.samples[17 * 60].body_clock_lag < -15.0
+}
+
+test "the earliest and shortest night shift brings a nap" {
+  (start, end, found) = each<(Minute, Minute, List<Text>)>(
+    (at(2, 1, 18), at(2, 2, 0), ["16:30-18:00"]),
+    (at(2, 1, 17, 59), at(2, 2, 0), []),
+    (at(2, 1, 18), at(2, 1, 23, 59), []),
+  )
+
+  expect sleeps_until(end, [plain(:shift, start, end)]) == found
+}
+
+test "so does the latest" {
+  late = Commitment {
+    ..plain(:shift, at(2, 2, 1, 59), at(2, 2, 10)),
+    get_ready: 180,
+    travel_before: 60,
+  }
+
+  expect sleeps_until(late.end, [late]) == ["20:29-21:59"]
+  expect sleeps_until(late.end, [Commitment { ..late, start: at(2, 2, 2) }]) == []
+}
+
+test "a worker who's already asleep sleeps on" {
+  late = [plain(:shift, at(2, 2, 1, 30), at(2, 2, 9))]
+  expect sleeps_until(at(2, 2, 9), late) == ["23:01-01:30"]
+  expect run(at(2, 1, 0), at(2, 3, 0), late, napping) == run(at(2, 1, 0), at(2, 3, 0), late)
+}
+
+test "a nap counts even if its shift is after the scenario's end" {
+  expect sleeps_until(at(2, 1, 20), [the_night()]) == ["19:05-20:00"]
+}
+
+test "a nap counts in the lead-in" {
+  spell = run(at(2, 1, 21), at(2, 2, 21), [the_night()], napping).spells[0]
+  expect (spell.slept_in_24h, spell.awake_by_home) == (9 * 60 + 39, 10 * 60 + 10)
+}
+
+test "a call breaks a nap, and the worker goes back to it" {
+  call = plain(:call_out, at(2, 1, 19, 30), at(2, 1, 19, 40))
+  settings = Settings { ..napping, resume_within: each(0, 240) }
+  expect sleeps_until(at(2, 2, 6), [the_night(), call], settings) == ["19:05-19:30", "19:40-20:35"]
+}
+
+test "a nap doesn't begin until the worker is sleepy enough, and ends when they're rested" {
+  early = [plain(:shift, at(2, 1, 18), at(2, 2, 2))]
+  settings = Settings { nap_length: 240 }
+  expect sleeps_until(at(2, 2, 2), early, settings) == ["15:20-16:56"]
+
+  sleepiness = run(at(2, 1, 0), at(2, 2, 0), early, settings).samples.map(s => s.sleepiness)
+  (begins, ends) = (15 * 60 + 20, 16 * 60 + 56)
+  expect sleepiness[begins - 1] < settings.resume_at <= sleepiness[begins]
+  expect sleepiness[ends - 1] > settings.wake_at >= sleepiness[ends]
+}
+
+test "a worker who's wide awake lies down and doesn't sleep" {
+  early = [Commitment { ..plain(:shift, at(2, 1, 18), at(2, 2, 2)), travel_before: 180 }]
+  expect sleeps_until(at(2, 2, 2), early) == []
+}
+
+test "a long nap ends when the worker is rested" {
+  expect sleeps_until(at(2, 2, 6), [the_night()], Settings { nap_length: 240 }) == ["16:35-19:04"]
+}

@@ -36,7 +36,10 @@ pub fn live(
 
   claim result.size == planned.size
   claim every at in 0..result.size { keeps_to(planned[at], result[at].activity) }
-  claim every at in 0..result.size { sleeps_when_sleepy(result, at, settings) }
+  claim every at in 0..result.size {
+    sleeps_when_sleepy(result, at, planned[at] == :asleep, settings)
+  }
+
   claim every at in 0..result.size {
     result[at].debt == recent_sleep.debt_at(result, at, settings)
   }
@@ -81,7 +84,9 @@ pub fn live(
       samples[at].debt == recent_sleep.debt_at(samples, at, settings)
     }
 
-    invariant every at in 0..done { sleeps_when_sleepy(samples, at, settings) }
+    invariant every at in 0..done {
+      sleeps_when_sleepy(samples, at, planned[at] == :asleep, settings)
+    }
 
     // So does the limit on the body clock.
     invariant every at in 1..done {
@@ -99,7 +104,7 @@ pub fn live(
   samples
 }
 
-// Only a free minute can be slept, and nothing else about the plan changes.
+// Only a minute of rest can be slept, and nothing else about the plan changes.
 pub spec fn keeps_to(demand: Activity, activity: Activity) -> Bool {
   if demand is :asleep | :free { activity is :asleep | :free } else { activity == demand }
 }
@@ -126,7 +131,12 @@ pub spec fn may_resume(samples: [Sample], at: Int, settings: Settings) -> Bool {
 
 // The rule for the start and the end of sleep, which settles every minute of rest one way or the
 // other. `samples` is a whole run, which the worker comes to awake.
-pub spec fn sleeps_when_sleepy(samples: [Sample], at: Int, settings: Settings) -> Bool {
+pub spec fn sleeps_when_sleepy(
+  samples: [Sample],
+  at: Int,
+  is_nap_time: Bool,
+  settings: Settings,
+) -> Bool {
   if not 0 <= at < samples.size { return false }
 
   now = samples[at]
@@ -137,7 +147,8 @@ pub spec fn sleeps_when_sleepy(samples: [Sample], at: Int, settings: Settings) -
 
   (now.activity == :asleep)
     == (now.sleepiness >= settings.fall_asleep_at
-      or (now.sleepiness >= settings.resume_at and may_resume(samples, at, settings)))
+      or (now.sleepiness >= settings.resume_at
+        and (is_nap_time or may_resume(samples, at, settings))))
 }
 
 // How far the body clock is ahead of UTC, by the sample for `minute`. The sample's own lag jumps
@@ -175,7 +186,7 @@ fn Worker.step(
   claim body_clock.is_gradual(old @clock.offset, @clock.offset, settings)
 
   sleepiness = @pressure + @clock.rhythm(minute, settings) + settings.debt_effect * F64(debt) / 60.0
-  next = next_state(@state, minute, demand.is_rest(), sleepiness, settings)
+  next = next_state(@state, minute, demand, sleepiness, settings)
   is_asleep = next is :asleep(_)
   sample = Sample {
     activity: if is_asleep { :asleep } else if demand.is_rest() { :free } else { demand },
@@ -203,10 +214,11 @@ fn Worker.step(
 fn next_state(
   state: State,
   minute: RunMinute,
-  is_free: Bool,
+  demand: Activity,
   sleepiness: F64,
   settings: Settings,
 ) -> State {
+  is_free = demand.is_rest()
   if state is :asleep(_) {
     needs_more = sleepiness > settings.wake_at
     if not needs_more { return :awake }
@@ -214,8 +226,9 @@ fn next_state(
   }
 
   can_resume = state is :woken(woken_at) and minute - woken_at <= settings.resume_within
+  tries_to_sleep = can_resume or demand == :asleep
   is_sleepy =
-    sleepiness >= settings.fall_asleep_at or (can_resume and sleepiness >= settings.resume_at)
+    sleepiness >= settings.fall_asleep_at or (tries_to_sleep and sleepiness >= settings.resume_at)
   if is_free and is_sleepy { :asleep(minute) } else { state }
 }
 

@@ -68,9 +68,14 @@ proof fn time_off_is_clear(time_off: [Period], samples: [Sample], scenario: Scen
 }
 
 // The minute at which the worker was woken is one that a commitment demanded.
-proof fn wakings_have_a_cause(run: [Sample], scenario: Scenario, settings: Settings) {
+proof fn wakings_have_a_cause(
+  run: [Sample],
+  scenario: Scenario,
+  zone: TimeZone,
+  settings: Settings,
+) {
   require settings.lead_in <= run.size, meets_demands(run, scenario, settings.lead_in)
-  require every at in 0..run.size { worker.sleeps_when_sleepy(run, at, settings) }
+  require sleeps_by_the_rule(run, scenario, zone, settings)
 
-  claim early_sleeps_have_a_cause(run[settings.lead_in..], scenario, settings)
+  claim early_sleeps_have_a_cause(run[settings.lead_in..], scenario, zone, settings)
 }

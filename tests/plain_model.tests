@@ -4,7 +4,7 @@
 import math { tau }
 import random
 import ../calendar { TimeZone }
-import ../model { Settings }
+import ../model { NapMinutes, Settings }
 import ../periods { Period, Totals }
 import ../roster { Activity, Commitment, Kind }
 import ../shiftsleep { Report, Scenario, simulate }
@@ -48,6 +48,25 @@ fn random_roster(seed: u64, start: Int) -> List<Commitment> {
   roster
 }
 
+// Returns a shift for each evening, often just either side of the limits for a night shift.
+fn random_nights(seed: u64, start: Int, ahead: Int) -> List<Commitment> {
+  var rng = random.new(seed), nights = List<Commitment>()
+  midnight = start - (start + ahead).floor_mod(1440)
+  for day in 0..=days {
+    begins = midnight + day * 1440 + 18 * 60 + [-1, 0, rng.below(480), 479, 480][rng.below(5)]
+    nights.push(Commitment {
+      kind: [Kind.shift, :shift, Kind.all[rng.below(4)]][rng.below(3)],
+      start: begins,
+      end: begins + [359, 360, 360 + rng.below(400)][rng.below(3)],
+      get_ready: rng.below(90),
+      travel_before: rng.below(90),
+      wind_down: rng.below(600),
+    })
+  }
+
+  nights
+}
+
 fn is_during(c: Commitment, minute: Int) -> Bool { c.start <= minute < c.end }
 
 fn is_on_the_way(c: Commitment, minute: Int) -> Bool {
@@ -69,6 +88,22 @@ fn required(roster: [Commitment], minute: Int) -> Activity? {
   none
 }
 
+fn ahead_of_utc(change: Change, minute: Int) -> F64 {
+  if minute < change.time / 60 { change.before } else { change.after }
+}
+
+fn is_night_shift(c: Commitment, change: Change) -> Bool {
+  hour = (F64(c.start) + ahead_of_utc(change, c.start)).floor_mod(1440.0) / 60.0
+  c.kind == :shift and (hour >= 18.0 or hour < 2.0) and c.end - c.start >= 6 * 60
+}
+
+fn is_lying_down(roster: [Commitment], minute: Int, change: Change, s: Settings) -> Bool {
+  roster.any(c => {
+    until_up = c.start - c.travel_before - c.get_ready - minute
+    1 <= until_up <= s.nap_length and is_night_shift(c, change)
+  })
+}
+
 fn shorter_way(minutes: F64) -> F64 { (minutes + 720.0).floor_mod(1440.0) - 720.0 }
 
 fn expect_minutes(report: Report, scenario: Scenario, change: Change, s: Settings) {
@@ -76,7 +111,7 @@ fn expect_minutes(report: Report, scenario: Scenario, change: Change, s: Setting
   var mid_sleep = F64(s.usual_mid_sleep) - change.before, slept = 0, woken: Int? = none
   for at, sample in report.samples {
     minute = scenario.start + at
-    wall = if minute < change.time / 60 { change.before } else { change.after }
+    wall = ahead_of_utc(change, minute)
     body_time = F64(minute.floor_mod(1440)) + body
     rhythm = s.rhythm_strength * (tau * (body_time - F64(s.low_point)) / 1440.0).cos()
     expect sample.pressure.is_near(pressure, 1e-9) and 0.0 <= sample.pressure <= 1.0
@@ -87,7 +122,8 @@ fn expect_minutes(report: Report, scenario: Scenario, change: Change, s: Setting
 
     duty = required(scenario.commitments, minute)
     was_just_woken = woken is some(then) and minute - then <= s.resume_within
-    threshold = if was_just_woken { s.resume_at } else { s.fall_asleep_at }
+    is_napping = is_lying_down(scenario.commitments, minute, change, s)
+    threshold = if was_just_woken or is_napping { s.resume_at } else { s.fall_asleep_at }
     wants_sleep = if slept > 0 {
       sample.sleepiness > s.wake_at
     } else {
@@ -217,11 +253,21 @@ fn plain_spells(whole: Report, scenario: Scenario, lead_in: Int) -> List<Spell> 
 // The lead-in has to leave some of the days to report on.
 type LeadIn = Int where 0 <= it < days * 1440
 
-fn expect_agreement(seed: u64, change: Change, lead_in: LeadIn, given: Settings) {
+fn expect_agreement(
+  seed: u64,
+  change: Change,
+  lead_in: LeadIn,
+  given: Settings,
+  has_nights: Bool = false,
+) {
   zone = TimeZone(change.zone)
   settings = Settings { ..given, lead_in: 0 }
   start = change.time / 60 - 2000
-  roster = random_roster(seed, start)
+  var roster = random_roster(seed, start)
+  if has_nights {
+    roster += random_nights(seed, start, zone.offset_at(start) / 60)
+  }
+
   scenario = Scenario { start, end: start + days * 1440, commitments: roster }
   report = simulate(scenario, zone, settings)
   expect_minutes(report, scenario, change, settings)
@@ -266,6 +312,21 @@ test "so does a debt that looks back over only some of the days" {
   expect_agreement(each(1, 2, 3), :london_spring, 3000, settings)
 }
 
+test "so do naps of any length, on rosters with many nights" (
+  seed: u64,
+  change: Change,
+  lead_in: LeadIn,
+  nap_length: NapMinutes,
+) {
+  set_time_limit(120s)
+  expect_agreement(seed, change, lead_in, Settings { nap_length }, has_nights: true)
+}
+
+test "so do naps across every change of the clocks" {
+  settings = Settings { nap_length: each(90, 240) }
+  expect_agreement(1, each(Change.all), 3000, settings, has_nights: true)
+}
+
 // The plain model could share a mistake in the rule for sleep, so this doesn't go by it.
 test "duties that only take waking minutes change no sleep" (seed: u64, resume_within: u16) {
   (zone, settings) = (TimeZone("UTC"), Settings { lead_in: 0, resume_within })
@@ -290,4 +351,25 @@ test "with debt_effect 0, the debt changes nothing else" (seed: u64, given: Sett
   owing = simulate(scenario, zone, settings)
   clear = simulate(scenario, zone, Settings { ..settings, sleep_need: 0 })
   expect owing.samples.map(sample => Sample { ..sample, debt: 0 }) == clear.samples
+}
+
+fn report_of(roster: [Commitment], settings: Settings) -> Report {
+  scenario = Scenario { start: 0, end: days * 1440, commitments: roster }
+  simulate(scenario, TimeZone("UTC"), Settings { ..settings, lead_in: 1440 })
+}
+
+test "with no night shift, nap_length changes nothing" (seed: u64, settings: Settings) {
+  // London keeps UTC until this change.
+  drawn = random_roster(seed, 0) + random_nights(seed, 0, 0)
+  roster = drawn.filter(c => not is_night_shift(c, :london_spring))
+  expect report_of(roster, Settings { ..settings, nap_length: 240 })
+    == report_of(roster, Settings { ..settings, nap_length: 0 })
+}
+
+test "a call-out changes nothing before the phone rings" (seed: u64, nap_length: NapMinutes) {
+  roster = random_roster(seed, 0) + random_nights(seed, 0, 0)
+  call = Commitment { ..random_nights(seed +% 1, 0, 0)[2], kind: :call_out }
+  rings = call.start - call.travel_before - call.get_ready
+  expect report_of(roster + [call], Settings { nap_length }).samples[..rings]
+    == report_of(roster, Settings { nap_length }).samples[..rings]
 }
