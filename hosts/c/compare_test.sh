@@ -5,6 +5,7 @@ set -eu
 compare=$1
 work=$(mktemp -d)
 trap 'rm -rf "$work"' EXIT
+. hosts/c/expect.sh
 
 "$compare" examples/agreed.roster examples/disputed.roster > "$work/out"
 diff -u examples/comparison.txt "$work/out"
@@ -64,15 +65,6 @@ for place in $(seq 16); do
     [ "$time" = 2027-10-30T10:30 ] || refused "${head}shift $time 2027-10-30T17:00 0 0 0 0" 'bad:3: expected a time'
   done
 done
-
-# Runs the program on a roster of the lines in $1.
-run() {
-  printf "$1\n" > "$work/roster"
-  "$compare" "$work/roster" > "$work/out"
-}
-
-# Expects the last output to have a line that matches $1.
-printed() { grep -qE "$1" "$work/out" || { echo "expected /$1/ in:"; cat "$work/out"; exit 1; }; }
 
 # A call-out can span the change of clocks, and a setting reaches the model.
 printf "${head}call_out 2027-10-31T01:50a 2027-10-31T01:10b 0 0 0 0\nset low_alertness_below 1\n" > "$work/call"
@@ -252,12 +244,6 @@ agreed_with() {
   "$compare" "$work"/copy* > "$work/out"
 }
 
-# Expects the last output to list exactly these rows of settings, and to have no heading if there are none.
-differing() {
-  sed -n '/^Settings that differ$/,/^$/p' "$work/out" | tr -s ' ' > "$work/listed"
-  if [ $# != 0 ]; then printf '%s\n' 'Settings that differ' "$@" ''; fi | diff -u - "$work/listed"
-}
-
 # Settings are compared as numbers, and one that's left out has its default.
 agreed_with '' 'set low_alertness_below 0.4\nset wake_at 0.170';  differing 'low_alertness_below 0.3 0.4'
 agreed_with '' 'set low_point 0240\nset wake_at 17e-2';           differing
@@ -305,12 +291,6 @@ run "$february";  longest_rest 48h00+
 # One roster with a + is enough for the note, which comes before the settings.
 last_day=$(line duty 11-02T23:00 11-03T00:00)
 agreed_with "$last_day" 'set grogginess 0' "$last_day";  longest_rest 63h15 64h15+ 63h15
-
-# Expects the last output to list exactly the lines in $1 as not modeled, or to have no such finding.
-not_modeled() {
-  sed -n '/^Not modeled/p' "$work/out" > "$work/listed"
-  for lines; do echo "Not modeled    outside the period and lead-in: line $lines"; done | diff -u - "$work/listed"
-}
 
 # One minute of getting ready or winding down is enough to be modeled.
 run "${february}set lead_in 0
@@ -400,15 +380,6 @@ warning 186 306
 sed '1,/^z asleep/d; /^Roster/,$d; /^$/d; s/  .*//; s/^2027.*/Spell/' "$work/out" | uniq > "$work/listed"
 printf '%s\n' 'Check setting' 'Not modeled' 'Quick return' 'Cut by a call' Clash 'Low alertness' Work Spell |
   diff -u - "$work/listed"
-
-# Expects the last output to list exactly these spells, in aligned columns, and to have no heading if there are none.
-spells() {
-  sed -En '/^(Work  |[0-9-]{10} [0-9]{2}:)/p' "$work/out" > "$work/listed"
-  heading='Work Length Slept in 24h in 48h Debt Lowest alertness Awake by home'
-  if [ $# != 0 ]; then printf '%s\n' "$heading" "$@"; fi > "$work/wanted"
-  tr -s ' ' < "$work/listed" | diff -u "$work/wanted" -
-  awk 'NR == 1 { width = length($0) } length($0) != width { print "out of line: " $0; exit 1 }' "$work/listed"
-}
 
 # Expects the last output's table to end with the four rows on work, and to have these figures in them.
 work_rows() {
