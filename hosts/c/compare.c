@@ -295,9 +295,10 @@ static void check_settings(const Roster *roster) {
   free_roster(&days_off);
 }
 
-// Whether any of a commitment, from getting ready to winding down, is in the period or its lead-in.
+// Whether any of a commitment, from its nap or getting ready to winding down, is in the period or its lead-in.
 static bool is_modeled(const Roster *roster, const shiftsleep_Commitment *c) {
-  return c->start - c->travel_before - c->get_ready < roster->end &&
+  int64_t nap = shiftsleep_nap_before(c, &roster->zone, &roster->settings);
+  return c->start - c->travel_before - c->get_ready - nap < roster->end &&
          c->end + c->travel_after + c->wind_down > roster->start - roster->settings.lead_in;
 }
 
