@@ -12,6 +12,8 @@ const shortest_night = 6 * 60
 // Returns the minutes that the worker lies down for, just before they have to be up for a
 // commitment. That's `nap_length` for a night shift, and 0 for anything else.
 export fn nap_before(commitment: Commitment, zone: TimeZone, settings: Settings) -> NapMinutes {
+  claim result == if is_night_work(commitment, zone) { settings.nap_length } else { 0 }
+
   if settings.nap_length > 0 and is_night_shift(commitment, zone) { settings.nap_length } else { 0 }
 }
 
@@ -31,7 +33,19 @@ pub fn add_to_plan(
   zone: TimeZone,
   settings: Settings,
 ) {
-  for c in commitments {
+  claim every at in 0..planned.size {
+    is_napping = (old planned)[at] == :free and is_nap_time(commitments, start + at, zone, settings)
+    planned[at] == if is_napping { :asleep } else { (old planned)[at] }
+  }
+
+  for done, c in commitments {
+    // The plan has the naps for the commitments so far.
+    invariant every at in 0..planned.size {
+      is_napping =
+        (old planned)[at] == :free and is_nap_time(commitments[..done], start + at, zone, settings)
+      planned[at] == if is_napping { :asleep } else { (old planned)[at] }
+    }
+
     up = c.up_at() - start
     for at in max(up - nap_before(c, zone, settings), 0)..min(up, planned.size) {
       if planned[at] == :free { planned[at] = :asleep }

@@ -107,6 +107,18 @@ export fn simulate(scenario: Scenario, zone: TimeZone, settings: Settings) -> Re
     early_sleeps_have_a_cause(result.samples, scenario, zone, settings)
   }
 
+  // Nor does a nap put a wide-awake worker to sleep, or keep a rested one asleep.
+  claim if succeeds {
+    run = whole_run(scenario, zone, settings)
+    every at, sample in run {
+      if sample.activity == :asleep {
+        sample.sleepiness > settings.wake_at
+          and (sample.sleepiness >= settings.resume_at
+            or (at > 0 and run[at - 1].activity == :asleep))
+      }
+    }
+  }
+
   // **The debt is what the minutes show,** lead-in included.
   claim if succeeds {
     run = whole_run(scenario, zone, settings)
