@@ -16,7 +16,7 @@ function hours_of(minutes) { return sprintf("%dh%02d", minutes / 60, minutes % 6
 
 function ask(kind, from, to) { while (from < to) asked[kind, from++] = 1 }
 
-function draw_commitment(line,  kind, from, to, there, back, ready, wind_down, minute) {
+function draw_commitment(line,  kind, from, to, there, back, ready, wind_down, minute, hour) {
   kind = choices[1 + below(choice_count)]
   from = 120 + near_hour(60)
   to = from + near_hour(8)
@@ -26,12 +26,15 @@ function draw_commitment(line,  kind, from, to, there, back, ready, wind_down, m
   wind_down = below(60)
   print kind, time_of(from, "T"), time_of(to, "T"), ready, there, back, wind_down > roster
   for (minute = from - there - ready; minute < to + back + wind_down; minute++) has_minute[line, minute] = is_taken[minute] = 1
+  hour = int(from / 60) % 24
+  if (kind == "shift" && (hour >= 18 || hour <= 1) && to - from >= 360) up_for_night[line] = from - there - ready
   ask("travel", from - there, from)
   ask(kind, from, to)
   ask("travel", to, to + back)
 }
 
 function list_not_modeled(  line, minute, is_missed, listed) {
+  for (line in up_for_night) for (minute = 1; minute <= nap_length; minute++) has_minute[line, up_for_night[line] - minute] = 1
   for (line = 3; line <= last_line; line++) {
     is_missed[line] = 1
     for (minute = start - lead_in; minute < end; minute++) if ((line, minute) in has_minute) is_missed[line] = 0
@@ -113,6 +116,8 @@ BEGIN {
   for (n = 3; n <= last_line; n++) draw_commitment(n)
   lead_in = near_hour(12)
   print "set lead_in", lead_in > roster
+  nap_length = below(3) ? below(241) : 0
+  print "set nap_length", nap_length > roster
   list_not_modeled()
   quick_returns = list_quick_returns()
   gaps_around_calls = list_gaps_around_calls()
