@@ -4,8 +4,8 @@ import ./calendar { Minute, Minutes, RunMinute }
 
 // What a minute is spent on. Where commitments overlap, the one that's later in this list wins.
 pub type Activity =
-  | asleep  // In a plan, the time for a nap, which is slept only if the worker is sleepy enough.
-  | free    // Awake, with nothing to do.
+  | asleep
+  | free  // Awake, with nothing to do.
   | winding_down
   | getting_ready
   | duty

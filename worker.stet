@@ -25,7 +25,8 @@ type State = awake | asleep(RunMinute) | woken(RunMinute)
 
 type Worker { state: State, pressure: F64, grogginess: F64, clock: BodyClock }
 
-// Returns a sample for each minute of `planned`, which begins at `start`.
+// Returns a sample for each minute of `planned`, which begins at `start`. A minute that's planned
+// as `asleep` is time for a nap, and is slept only if the worker is sleepy enough.
 pub fn live(
   planned: [Activity],
   start: RunMinute,
