@@ -70,6 +70,27 @@ A `?` is a figure that the period and its lead-in don't show, and it's never gue
 comparison, it means that the row draws on such an unknown, so the true figure may be greater. A `-` means
 that there was nothing to measure.
 
+## A nap before a night shift
+By default the worker takes no planned naps, so they may get home from a first night shift after more than 23 hours
+awake. Many night workers nap first. To show a roster both ways, copy it, add `set nap_length 90` to the copy, and
+compare the two. The setting is in minutes, up to 240, and `Settings that differ` shows it.
+
+The worker then lies down for that long just before they have to be up for each night shift, ahead of any getting
+ready and travel. For a shift at 22:00, with 40 minutes to get ready and 45 to get there, that's 19:05 to 20:35.
+
+- **A night shift starts from 18:00 to 01:59** on the local clock, and lasts at least 6 real hours. That's this
+  model's rule, and not a legal test. Each `shift` line is judged by itself, so enter a night as one line.
+- **Nothing else brings a nap.** A call-out is never foreseen, and duties and journeys bring none.
+- **Lying down isn't always sleeping.** The worker drops off only if they're sleepy enough (`resume_at`), and wakes
+  early if they're rested. So a long or an early nap may be shorter than `nap_length`, or not happen at all.
+  One who's already asleep sleeps on until they're rested or needed.
+- **Other commitments come first.** A school run or a call in that time takes its minutes from the nap, which isn't
+  moved or made up.
+- **A nap is sleep like any other.** It's `z` on the chart, is part of the rest around it, counts in every figure on
+  sleep, and pulls the body clock. It restarts `Awake by home`, and can shorten the next sleep.
+- **Put the night after the period in the roster too.** Its nap counts if it falls in the period, as one in the
+  lead-in does. A shift with any of its nap's time in either isn't listed as `Not modeled`.
+
 ## Call it from your own C
 Start from [examples/one_night.c](examples/one_night.c). out/shiftsleep.h describes every field.
 
@@ -88,7 +109,8 @@ lead-in. Take the middle of the longest sleep that touches neither end, in minut
 `undisturbed_mid_sleep` in [compare.c](hosts/c/compare.c) does that, and the caller warns if the setting
 is over 15 minutes from it. Any `debt` in those two days' samples is caused by the settings alone.
 
-In the report's `spells`, a figure that's unknown has `is_some` false.
+In the report's `spells`, a figure that's unknown has `is_some` false. `shiftsleep_nap_before` gives the minutes
+that are set aside for a nap before a commitment.
 
 A report takes about 23 MB for each year of its lead-in and scenario, and a tenth of a second or so.
 Sleep or commitments that change every few minutes take more. Set the heap's `limit` if people type the dates.
@@ -102,14 +124,14 @@ fitted to any data.
   Each hour of sleep debt adds to it (0.01).
 - **Sleep** begins in a free minute when sleepiness reaches a threshold (0.65). It ends at a lower one
   (0.17), or when a commitment needs the worker up. For a while after that (4 hours), less is enough
-  to go back to sleep (0.3).
+  to go back to sleep (0.3). That's also enough in the time for a nap (none).
 - **The body clock** heads for the wall clock's time, shifted by a share (half) of how far recent
   sleep has been from its usual time. It moves at a limited rate (90 minutes later or 60 earlier a day).
 - **Alertness** is 1 less sleepiness and the grogginess of waking (up to 0.4, with a time constant of
   half an hour). It's low when the worker is awake and it's under a threshold (0.3).
 
-It has no planned naps, caffeine, light or noise. One full sleep clears nearly all the pressure, so it's
-the debt that carries a run of short nights forward, and only for `debt_days`.
+It has no caffeine, light or noise, and no planned naps but the one before a night shift. One full sleep clears
+nearly all the pressure, so it's the debt that carries a run of short nights forward, and only for `debt_days`.
 
 ## What's proved
 For every scenario, zone and choice of settings, when `simulate` returns a report:
@@ -122,9 +144,12 @@ For every scenario, zone and choice of settings, when `simulate` returns a repor
 - Outside work, a minute is travel exactly when it's part of a journey. Failing that, it's a duty exactly
   when one is under way.
 - A free worker falls asleep exactly when their sleepiness is at the threshold, or at the lower one if
-  a commitment cut their last sleep short within `resume_within` minutes. They sleep until rested or needed.
+  a commitment cut their last sleep short within `resume_within` minutes or it's time for a nap. No sleep
+  begins under that lower one. They sleep until rested or needed.
   That holds from the first minute of the lead-in, so it covers the report's first minute too. It goes by
   the sleepiness in the samples, and working that out is only tested.
+- The time for a nap is exactly the `nap_length` minutes before the worker has to be up for a night shift, even
+  one after the scenario's end. So there's none for a call-out, or with `nap_length` 0.
 - From each minute to the next, the body clock moves no faster than the settings allow, even when the
   clocks change. That's the body clock that a sample shows: the zone's offset less `body_clock_lag`, to
   the nearest 24th of a second. Which way it moves, and its effect on sleepiness, are only tested.
@@ -158,7 +183,8 @@ body clock's lag; telling getting ready from winding down;
 the scenario's total of low alertness; and the clashes. That's done on random rosters,
 settings and lead-ins, across ten changes of the clocks in nine zones. Some are behind UTC or off it by
 part of an hour, and one crosses the date line. Random rosters and settings also test that with
-`debt_effect` 0, the debt changes nothing else in the samples.
+`debt_effect` 0, the debt changes nothing else in the samples; that with no night shift, `nap_length` changes
+nothing in the report; and that a call-out changes no sample before the phone rings.
 
 The date and the showing that `to_wall_time` gives, the defaults and the C programs have tests of their
 own. Nothing in the C code is proved. Its quick returns, short gaps around calls, commitments that
@@ -166,6 +192,6 @@ weren't modeled, longest rest, total lost to clashes, and each spell's start and
 plain count on drawn rosters.
 Drawn rosters also test that call-outs never change the quick returns, and that adjoining periods list
 each gap once. Each setting is tested to show when it differs. The two checks of the settings, the rest of
-a spell's line and the comparison's four rows on work are tested on examples.
+a spell's line, the comparison's four rows on work and the figures printed with naps are tested on examples.
 
 Whether the model fits real sleep is a question for the expert.
