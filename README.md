@@ -134,41 +134,43 @@ It has no caffeine, light or noise, and no planned naps but the one before a nig
 nearly all the pressure, so it's the debt that carries a run of short nights forward, and only for `debt_days`.
 
 ## What's proved
+The proofs have three limits:
+- **They cover the library's report, and not the printed comparison.** Reading a roster file, counting quick
+  returns, and printing the chart and the table are done in C, and only tested.
+- **They take the model's numbers as given.** Working out each minute's sleepiness and alertness is only tested,
+  and so is the effect of the debt and the body clock on them.
+- **They take the zone's offsets from UTC as given,** and rely on the claims of Stet's `zone` and `time` libraries.
+  Finding the right zone for a name is only tested.
+
 For every scenario, zone and choice of settings, when `simulate` returns a report:
-- The timeline runs from the scenario's first minute to its last with no gap or overlap, and agrees
-  with the sample for each minute. The totals for the scenario and for each period count each of its
-  minutes once, under that minute's activity.
-- No sleep and no period of rest overlaps any commitment, from getting ready to winding down. A
-  minute that no commitment claims is always rest. Time off is exactly the minutes outside shifts and
-  call-outs, and every minute of a call-out is shown as one.
-- Outside work, a minute is travel exactly when it's part of a journey. Failing that, it's a duty exactly
-  when one is under way.
-- A free worker falls asleep exactly when their sleepiness is at the threshold, or at the lower one if
-  a commitment cut their last sleep short within `resume_within` minutes or it's time for a nap. No sleep
-  begins under that lower one. They sleep until rested or needed.
-  That holds from the first minute of the lead-in, so it covers the report's first minute too. It goes by
-  the sleepiness in the samples, and working that out is only tested.
-- The time for a nap is exactly the `nap_length` minutes before the worker has to be up for a night shift, even
-  one after the scenario's end. So there's none for a call-out, or with `nap_length` 0.
-- From each minute to the next, the body clock moves no faster than the settings allow, even when the
-  clocks change. That's the body clock that a sample shows: the zone's offset less `body_clock_lag`, to
-  the nearest 24th of a second. Which way it moves, and its effect on sleepiness, are only tested.
-- The periods of rest, time off and low alertness cover exactly the minutes that qualify, and none is
-  cut in two. For low alertness, that goes by the alertness in the samples.
-- Each sample's debt is exactly the shortfall that the minutes before it show, lead-in included. Its effect
-  on sleepiness is only tested.
-- The spells are exactly the stretches of work that begin in the scenario, in order. Each one's sleep in 24
-  and 48 hours, debt, lowest alertness and time awake by home are what the samples show, lead-in included.
-  A figure is unknown exactly when the run doesn't reach far enough, or has no sleep to count from.
+- **Every minute has one activity.** The timeline runs from the scenario's first minute to its last, with no gap or
+  overlap. The totals by activity (`minutes`), for the scenario and for each period, count each minute once.
+- **Commitments are shown where they fall.** Work is exactly the minutes of shifts and call-outs, and every minute of
+  a call-out is shown as one. Outside work, travel is exactly the minutes of journeys. Outside both, duty is exactly
+  the minutes of duties.
+- **No sleep or rest overlaps a commitment,** from getting ready to winding down. So a call-out always breaks rest.
+  Every other minute is rest, and time off is exactly the minutes outside work.
+- **A free worker falls asleep exactly when they're sleepy enough.** That's at `fall_asleep_at`. The lower `resume_at`
+  is enough in the time for a nap, or if a commitment cut their last sleep short within `resume_within` minutes.
+  They sleep until they're rested or needed. This holds in the lead-in too.
+- **The time for a nap** is exactly the `nap_length` minutes before the worker has to be up for a night shift, even
+  one after the scenario's end. So there's none for a call-out, or with `nap_length` 0. That time isn't always slept.
+- **The body clock never jumps.** From each minute of the report to the next, it moves no faster than the settings
+  allow, even when the clocks change. That it moves at all, and which way, is only tested.
+- **The periods of rest, time off and low alertness** cover exactly the scenario's minutes that qualify, and none is
+  cut in two.
+- **Each minute's debt** is exactly the shortfall in the sleep before it, lead-in included.
+- **The spells** are exactly the stretches of work that begin in the scenario, in order, and cut at its end. Each one's
+  sleep in 24 and 48 hours, debt, lowest alertness and time awake by home are what the minutes show, lead-in included.
+  A figure is unknown exactly when those minutes don't reach far enough, or have no sleep to count from.
 
 `simulate` reports a failure exactly when the scenario or a commitment doesn't end after it starts.
 
-In the years 1 to 9998, `to_minute` never guesses. It returns a minute only if the clocks show that
-time, and if they show it twice, only the showing that was asked for. Apart from the first and last of
-those years, it refuses a real time only if the clocks skip it, or show it twice and no showing was chosen.
-A time here means its first second, and the result is rounded up to a whole minute of UTC. That matters only
-for old offsets with odd seconds. `to_wall_time` gives the time of day by the same offset that the model uses.
-These proofs take the zone database's offsets as given, and rely on the claims of Stet's `zone` and `time` libraries.
+**A local time is never guessed at.** In the years 1 to 9998, `to_minute` returns a minute only if the clocks show
+that time. If they show it twice, it returns only the showing that was asked for. In the years 2 to 9997, it refuses
+a real time only if the clocks skip it, or show it twice and no showing was chosen. Where an old offset has odd
+seconds, it goes by the time's first second, and rounds up to a whole minute of UTC.
+`to_wall_time` gives the time of day by the same offset that the model uses.
 
 No index or integer in the library's own code goes out of range. The proofs are about calls that return,
 so they don't say that a call has enough memory.
@@ -187,7 +189,7 @@ part of an hour, and one crosses the date line. Random rosters and settings also
 nothing in the report; and that a call-out changes no sample before the phone rings.
 
 The date and the showing that `to_wall_time` gives, the defaults and the C programs have tests of their
-own. Nothing in the C code is proved. Its quick returns, short gaps around calls, commitments that
+own. The C caller's quick returns, short gaps around calls, commitments that
 weren't modeled, longest rest, total lost to clashes, and each spell's start and length are compared with a
 plain count on drawn rosters.
 Drawn rosters also test that call-outs never change the quick returns, and that adjoining periods list
