@@ -85,3 +85,11 @@ test "with no lead-in the worker starts awake, whatever the hour" {
   expect spell.slept_in_24h is none and spell.slept_in_48h is none and spell.awake_by_home is none
   expect spell.debt == 0 and 0.39 <= spell.lowest_alertness < 0.4
 }
+
+test "a worker who has had no commitments brings no debt to work" {
+  (start, settings) =
+    each((at(2, 1), Settings { lead_in: 7 * day }), (at(2, 1, 23), Settings { debt_days: 28 }))
+
+  work = Commitment { kind: :shift, start, end: start + 8 * 60 }
+  expect run(start, 2, [work], settings).spells[0].debt == 0
+}

@@ -365,7 +365,10 @@ with_settings 'sleep_need 490' 'debt_days 1';    findings "$(owes 0h01)"
 with_settings 'sleep_need 490' 'low_point 360'
 findings 'Check setting  usual_mid_sleep is 186, but the other settings give 306' "$(owes 0h07)"
 
-# It's warned of too if there's no sleep to check usual_mid_sleep by.
+# A routine that meets the need isn't warned of, even if the debt looks back over all of the check's lead-in.
+run "${february}set debt_days 28\nset sleep_need 485\nset lead_in 80640";  findings
+
+# Debt is warned of even if there's no sleep to check usual_mid_sleep by.
 with_settings 'rhythm_strength 0' 'fall_asleep_at 1' 'low_alertness_below 0';  findings "$(owes 56h00)"
 
 # The roster's own zone, period, lead-in and commitments don't affect the check. Its findings come in this order.
