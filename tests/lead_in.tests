@@ -1,8 +1,9 @@
 // Checks how the worker comes to the lead-in, and that a report doesn't turn on when that is.
 
+import random
 import ../calendar { Minute, TimeZone, WallTime }
-import ../model { Settings }
-import ../roster { Commitment }
+import ../model { DayMinutes, DebtDays, Level, Percent, Settings }
+import ../roster { Activity, Commitment }
 import ../shiftsleep { Report, Scenario, simulate }
 
 const day = 1440
@@ -92,4 +93,106 @@ test "a worker who has had no commitments brings no debt to work" {
 
   work = Commitment { kind: :shift, start, end: start + 8 * 60 }
   expect run(start, 2, [work], settings).spells[0].debt == 0
+}
+
+// The clocks don't change in these places in January or February.
+table Place | zone: Str {
+  uk        | "Europe/London"
+  behind    | "America/St_Johns"
+  ahead     | "Asia/Kathmandu"
+  far_ahead | "Pacific/Chatham"
+}
+
+type LeadIn = Int where 1 <= it <= 30 * day
+
+// Returns what a worker does on each of the last two of 60 free days, if the two are the same. They
+// begin rested, and owe no sleep, and their body clock is on local time.
+fn steady_routine(given: Settings) -> List<Activity>? {
+  settings = Settings {
+    ..given,
+    lead_in: 0,
+    starting_pressure: 0.0,
+    adaptation_percent: 0,
+    sleep_need: 0,
+  }
+
+  days_off = Scenario { start: 0, end: 60 * day, commitments: [] }
+  lived = simulate(days_off, TimeZone("UTC"), settings).samples[58 * day..].map(s => s.activity)
+  if lived[..day] == lived[day..] { copy lived[day..] } else { none }
+}
+
+// Expects two days off, from a local time on 1 February, to follow `routine` and to have no debt.
+fn expect_routine(routine: [Activity], place: Place, from: DayMinutes, settings: Settings) {
+  zone = TimeZone(place.zone)
+  start = zone.to_minute(WallTime { year: 2027, month: 2, day: 1, hour: 0, minute: 0 }) + from
+  report = simulate(Scenario { start, end: start + 2 * day, commitments: [] }, zone, settings)
+  for n, sample in report.samples {
+    expect sample.activity == routine[(from + n) % day] and sample.debt == 0
+  }
+}
+
+test "any steady routine that meets the need is kept from the first minute, with no debt" (
+  seed: u64,
+  place: Place,
+  from: DayMinutes,
+  lead_in: LeadIn,
+  debt_days: DebtDays,
+) {
+  set_time_limit(120s)
+  var rng = random.new(seed)
+  drawn = Settings {
+    lead_in,
+    debt_days,
+    starting_pressure: rng.float(),
+    pressure_rise: 15.0 + 6.0 * rng.float(),
+    pressure_fall: 3.5 + 1.5 * rng.float(),
+    fall_asleep_at: 0.6 + 0.1 * rng.float(),
+    wake_at: 0.14 + 0.06 * rng.float(),
+    rhythm_strength: 0.05 + 0.15 * rng.float(),
+    low_point: rng.below(day),
+    adaptation_percent: 0,
+  }
+
+  routine = steady_routine(drawn) else return
+  sleep_need = routine.count(activity => activity == :asleep)
+  expect_routine(routine, place, from, Settings { ..drawn, sleep_need })
+}
+
+test "so is the usual one, however the body clock adapts" (
+  place: Place,
+  from: DayMinutes,
+  lead_in: LeadIn,
+  debt_days: DebtDays,
+  starting_pressure: Level,
+  adaptation_percent: Percent,
+  sleep_memory: u16,
+  max_delay_per_day: DayMinutes,
+  max_advance_per_day: DayMinutes,
+) {
+  set_time_limit(120s)
+  usual = List.filled_by(day, n => if 430 <= n < 1381 { Activity.free } else { :asleep })
+  expect_routine(usual, place, from, Settings {
+    lead_in,
+    debt_days,
+    starting_pressure,
+    adaptation_percent,
+    sleep_memory,
+    max_delay_per_day,
+    max_advance_per_day,
+    sleep_need: 489,
+  })
+}
+
+test "any run of shifts gives the same week, so long as the lead-in reaches back before it" (
+  begins: DayMinutes,
+  spare: LeadIn,
+  adaptation_percent: Percent,
+) {
+  set_time_limit(120s)
+  shifts = weekdays(at(1, 25) + begins, 2)
+  fortnight = Settings { lead_in: 15 * day, adaptation_percent }
+  week = run(at(2, 1), 7, shifts, fortnight)
+  longer = run(at(2, 1), 7, shifts, Settings { ..fortnight, lead_in: 15 * day + spare })
+  expect longer.timeline == week.timeline
+  expect longer.low_alertness == week.low_alertness
 }
