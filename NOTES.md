@@ -1,10 +1,10 @@
 # Notes
 
 ## Open questions about the spec
-- Should a worker who lies down for a nap sleep through all of its time, however wide awake they are? Rule 3
-  forbids that, so for now a nap begins only at `resume_at`, the lowest threshold at which any sleep does, and
-  ends early if the worker is rested. So it can be shorter than `nap_length`, or not happen. Is `resume_at`
-  the right threshold, or should the expert have a separate one for naps?
+- Should the body clock adapt in the days before the lead-in? For now it's held on local time there. So if
+  `usual_mid_sleep` is out of step with the other settings, an idle worker's own sleep pulls it during the lead-in,
+  and their routine moves for some days or weeks. That's taken not to be a steady routine, for rules 15 and 16.
+  `Check setting` warns of it only beyond 15 minutes.
 
 ## Rules that must always hold
 1. Every minute belongs to exactly one activity, including on nights when the clocks change.
@@ -23,6 +23,9 @@
 12. With `debt_effect` 0, the debt changes no other figure.
 13. With `nap_length` 0, or with no night shift, there's no nap, and every figure is as in a model without naps.
 14. A call-out is never foreseen: the worker takes no nap on account of one.
+15. Unless `lead_in` is 0, a worker with no commitments and a steady daily routine keeps to it from the first
+    minute, whatever hour that is.
+16. If that routine meets `sleep_need`, they have no debt and get no warning of one.
 
 ## Other rules that a user would notice
 - Commitments that overlap aren't refused. The most pressing activity gets the minute, and the clash is
@@ -55,8 +58,11 @@
 - The model first runs through a lead-in, of 28 days by default. Commitments count there too, but
   those before it or after the scenario's end don't affect the model, and only the scenario is reported.
   The exception is a night shift after the end whose nap begins before it.
-- Sleep begins and ends on whole minutes, so the routine that the lead-in settles into can differ by
-  about two minutes with the time that it starts. Give rosters the same start to compare them exactly.
+- The routine that the worker comes to the lead-in with is where 365 days off leave them, if they begin awake
+  with no pressure at a local midnight. The clocks stay as they are at the lead-in's start, so a change just
+  before it isn't felt. One after it moves the routine, and can leave a debt for some days.
+- A sleep that's under way as the lead-in begins goes on, or is cut short, like any other. All of its length
+  pulls the body clock, but only its minutes in the run count in any figure.
 - As a minute begins, the debt is `debt_days` times `sleep_need`, less the sleep in that many days of 24
   real hours just before it, and never under 0. Until the run has lasted that long, it goes by the whole
   days that it has lasted. So there's none on the run's first day, and it can step up as a day is added.

@@ -20,10 +20,11 @@ pub type NapMinutes = Int where 0 <= it <= 240
 // Sleepiness is sleep pressure plus the body's daily rhythm and the effect of any sleep debt. With
 // the defaults, a worker with no commitments sleeps from about 23:00 to 07:10.
 pub data Settings {
-  // How long the model runs before the report starts, so that it has settled into a routine.
-  // Commitments in that time count as usual.
+  // How long the model runs before the report starts. Commitments in that time count as usual. The
+  // worker comes to it settled in the routine of their days off, asleep or awake as the hour has
+  // it.
   lead_in: Minutes = 28 * 1440,
-  // Sleep pressure at the start of the lead-in, which the worker comes to awake.
+  // With `lead_in` 0 the worker starts awake, at this sleep pressure. Otherwise it has no effect.
   starting_pressure: Level = 0.3,
   // How slowly pressure rises toward 1 while awake.
   pressure_rise: Hours = 18.2,

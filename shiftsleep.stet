@@ -95,10 +95,11 @@ export fn simulate(scenario: Scenario, zone: TimeZone, settings: Settings) -> Re
   // of which the report is the part after the lead-in.
   claim if succeeds {
     run = whole_run(scenario, zone, settings)
+    came_asleep = worker.comes_asleep(scenario.start - settings.lead_in, zone, settings)
     run.size == settings.lead_in + result.samples.size
       and identical(result.samples, run[settings.lead_in..])
       and meets_demands(run, scenario, settings.lead_in)
-      and sleeps_by_the_rule(run, scenario, zone, settings)
+      and sleeps_by_the_rule(run, came_asleep, scenario, zone, settings)
   }
 
   // So a worker whom no commitment has lately disturbed is never put to bed under the full
@@ -110,11 +111,11 @@ export fn simulate(scenario: Scenario, zone: TimeZone, settings: Settings) -> Re
   // Nor does a nap put a wide-awake worker to sleep, or keep a rested one asleep.
   claim if succeeds {
     run = whole_run(scenario, zone, settings)
+    came_asleep = worker.comes_asleep(scenario.start - settings.lead_in, zone, settings)
     every at, sample in run {
       if sample.activity == :asleep {
         sample.sleepiness > settings.wake_at
-          and (sample.sleepiness >= settings.resume_at
-            or (at > 0 and run[at - 1].activity == :asleep))
+          and (sample.sleepiness >= settings.resume_at or worker.was_asleep(run, came_asleep, at))
       }
     }
   }
@@ -208,7 +209,8 @@ export fn simulate(scenario: Scenario, zone: TimeZone, settings: Settings) -> Re
   if commitments.find_where(c => c.end <= c.start) is some(index) { fail :empty_commitment(index) }
 
   var samples = whole_run(scenario, zone, settings)
-  proof wakings_have_a_cause(samples, scenario, zone, settings)
+  spec came_asleep = worker.comes_asleep(start - settings.lead_in, zone, settings)
+  proof wakings_have_a_cause(samples, came_asleep, scenario, zone, settings)
   was_at_work = roster.is_at_work(commitments, start - 1)
   work = spells.find(samples, settings.lead_in, start, was_at_work)
   samples.remove_range(0, settings.lead_in)
@@ -239,7 +241,7 @@ export fn simulate(scenario: Scenario, zone: TimeZone, settings: Settings) -> Re
 }
 
 // Returns a sample for each minute of the lead-in, and then of the scenario.
-fn whole_run(scenario: Scenario, zone: TimeZone, settings: Settings) -> List<Sample> {
+pub fn whole_run(scenario: Scenario, zone: TimeZone, settings: Settings) -> List<Sample> {
   require scenario.start < scenario.end
 
   start = scenario.start - settings.lead_in
@@ -260,6 +262,7 @@ spec fn is_clear_of(c: Commitment, start: Int, end: Int) -> Bool {
 // `run` includes the lead-in.
 spec fn sleeps_by_the_rule(
   run: [Sample],
+  came_asleep: Bool,
   scenario: Scenario,
   zone: TimeZone,
   settings: Settings,
@@ -268,6 +271,7 @@ spec fn sleeps_by_the_rule(
     minute = scenario.start - settings.lead_in + at
     worker.sleeps_when_sleepy(
       run,
+      came_asleep,
       at,
       naps.is_nap_time(scenario.commitments, minute, zone, settings),
       settings,

@@ -25,6 +25,10 @@ type State = awake | asleep(RunMinute) | woken(RunMinute)
 
 type Worker { state: State, pressure: F64, grogginess: F64, clock: BodyClock }
 
+// The days off that come before a lead-in. Most routines settle in a week or two, but one with a
+// faint rhythm can take months.
+const days_to_settle = 365
+
 // Returns a sample for each minute of `planned`, which begins at `start`. A minute that's planned
 // as `asleep` is time for a nap, and is slept only if the worker is sleepy enough.
 pub fn live(
@@ -33,12 +37,14 @@ pub fn live(
   zone: TimeZone,
   settings: Settings,
 ) -> List<Sample> {
-  require start + planned.size <= 7_000_000_000
+  require -6_900_000_000 <= start and start + planned.size <= 7_000_000_000
+
+  spec came_asleep = comes_asleep(start, zone, settings)
 
   claim result.size == planned.size
   claim every at in 0..result.size { keeps_to(planned[at], result[at].activity) }
   claim every at in 0..result.size {
-    sleeps_when_sleepy(result, at, planned[at] == :asleep, settings)
+    sleeps_when_sleepy(result, came_asleep, at, planned[at] == :asleep, settings)
   }
 
   claim every at in 0..result.size {
@@ -49,28 +55,22 @@ pub fn live(
     drifts_gradually(result[at - 1], result[at], start + at, zone, settings)
   }
 
-  clock = BodyClock(offset_from_seconds(zone.offset_at(start)), settings)
-  var worker = Worker {
-    state: :awake,
-    pressure: settings.starting_pressure,
-    grogginess: 0.0,
-    clock,
-  }
-
+  var worker = Worker.arriving(start, zone, settings)
   var samples = List<Sample>(), window = SleepWindow()
   samples.reserve(planned.size)
   for done, demand in planned {
     // The samples so far tell which state the worker is in.
-    invariant (worker.state is :asleep(_)) == (done > 0 and samples[done - 1].activity == :asleep)
+    invariant (worker.state is :asleep(_)) == was_asleep(samples, came_asleep, done)
     invariant if worker.state is :woken(minute) {
-      is_woken_at(samples, minute - start, settings)
+      is_woken_at(samples, came_asleep, minute - start, settings)
         and minute < start + done
         and is_awake_between(samples, minute - start, done)
     }
 
     invariant if worker.state is :awake {
       every woken in 0..done {
-        not (is_woken_at(samples, woken, settings) and is_awake_between(samples, woken, done))
+        not (is_woken_at(samples, came_asleep, woken, settings)
+          and is_awake_between(samples, woken, done))
       }
     }
 
@@ -86,7 +86,7 @@ pub fn live(
     }
 
     invariant every at in 0..done {
-      sleeps_when_sleepy(samples, at, planned[at] == :asleep, settings)
+      sleeps_when_sleepy(samples, came_asleep, at, planned[at] == :asleep, settings)
     }
 
     // So does the limit on the body clock.
@@ -110,10 +110,19 @@ pub spec fn keeps_to(demand: Activity, activity: Activity) -> Bool {
   if demand is :asleep | :free { activity is :asleep | :free } else { activity == demand }
 }
 
+// Whether the worker was asleep just before this position. `came_asleep` says so for the first.
+pub spec fn was_asleep(samples: [Sample], came_asleep: Bool, at: Int) -> Bool {
+  if at == 0 {
+    came_asleep
+  } else {
+    1 <= at <= samples.size and samples[at - 1].activity == :asleep
+  }
+}
+
 // Whether a commitment cut a sleep short at this position, before the worker was rested.
-pub spec fn is_woken_at(samples: [Sample], at: Int, settings: Settings) -> Bool {
-  1 <= at < samples.size
-    and samples[at - 1].activity == :asleep
+pub spec fn is_woken_at(samples: [Sample], came_asleep: Bool, at: Int, settings: Settings) -> Bool {
+  0 <= at < samples.size
+    and was_asleep(samples, came_asleep, at)
     and samples[at].activity is not :asleep | :free
     and samples[at].sleepiness > settings.wake_at
 }
@@ -124,16 +133,17 @@ pub spec fn is_awake_between(samples: [Sample], from: Int, to: Int) -> Bool {
 
 // Whether a commitment cut short the last sleep before `at`, and recently enough for the lower
 // threshold.
-pub spec fn may_resume(samples: [Sample], at: Int, settings: Settings) -> Bool {
+pub spec fn may_resume(samples: [Sample], came_asleep: Bool, at: Int, settings: Settings) -> Bool {
   any woken in at - settings.resume_within..at {
-    is_woken_at(samples, woken, settings) and is_awake_between(samples, woken, at)
+    is_woken_at(samples, came_asleep, woken, settings) and is_awake_between(samples, woken, at)
   }
 }
 
 // The rule for the start and the end of sleep, which settles every minute of rest one way or the
-// other. `samples` is a whole run, which the worker comes to awake.
+// other. `samples` is a whole run.
 pub spec fn sleeps_when_sleepy(
   samples: [Sample],
+  came_asleep: Bool,
   at: Int,
   is_nap_time: Bool,
   settings: Settings,
@@ -142,14 +152,14 @@ pub spec fn sleeps_when_sleepy(
 
   now = samples[at]
   if now.activity is not :asleep | :free { return true }
-  if at > 0 and samples[at - 1].activity == :asleep {
+  if was_asleep(samples, came_asleep, at) {
     return (now.activity == :asleep) == (now.sleepiness > settings.wake_at)
   }
 
   (now.activity == :asleep)
     == (now.sleepiness >= settings.fall_asleep_at
       or (now.sleepiness >= settings.resume_at
-        and (is_nap_time or may_resume(samples, at, settings))))
+        and (is_nap_time or may_resume(samples, came_asleep, at, settings))))
 }
 
 // How far the body clock is ahead of UTC, by the sample for `minute`. The sample's own lag jumps
@@ -171,6 +181,55 @@ pub spec fn drifts_gradually(
   body_offset(before, minute - 1, zone) is some(from)
     and body_offset(now, minute, zone) is some(to)
     and body_clock.is_gradual(from, to, settings)
+}
+
+// Whether the worker is already asleep as a run begins at `start`.
+pub fn comes_asleep(start: RunMinute, zone: TimeZone, settings: Settings) -> Bool {
+  require -6_900_000_000 <= start
+
+  claim if settings.lead_in == 0 { not result }
+
+  Worker.arriving(start, zone, settings).state is :asleep(_)
+}
+
+// Returns the worker as a run begins at `start`, with their body clock on local time. They come to
+// a lead-in settled in the routine of their days off.
+fn Worker.arriving(start: RunMinute, zone: TimeZone, settings: Settings) -> Worker {
+  require -6_900_000_000 <= start
+
+  claim result.state is not :woken(_)
+  claim if result.state is :asleep(since) { settings.lead_in > 0 and since < start }
+
+  offset = zone.offset_at(start)
+  clock = BodyClock(offset_from_seconds(offset), settings)
+  var worker = Worker { state: :awake, pressure: 0.0, grogginess: 0.0, clock }
+  if settings.lead_in == 0 {
+    return Worker { ..worker, pressure: settings.starting_pressure }
+  }
+
+  // The days begin at local midnight, so the hour of `start` has no say in the routine. They're all
+  // alike, so the last one is lived over and over, until that changes nothing.
+  midnight = start - (start + offset.floor_div(60)).floor_mod(1440)
+  for days in 0..days_to_settle {
+    invariant if worker.state is :asleep(since) { midnight - days * 1440 <= since < midnight }
+
+    day_before = worker
+    if worker.state is :asleep(since) { worker.state = :asleep(since - 1440) }
+    worker.take_time_off(midnight - 1440, midnight, settings)
+    if worker == day_before { break }
+  }
+
+  worker.take_time_off(midnight, start, settings)
+  worker
+}
+
+// Lives through free minutes that are only assumed. They bring no debt, and don't pull the body
+// clock.
+fn Worker.take_time_off(edit self, from: RunMinute, to: RunMinute, settings: Settings) {
+  for minute in from..to {
+    sleepiness = @pressure + @clock.rhythm(minute, settings)
+    @spend_minute(next_state(@state, minute, :free, sleepiness, settings), settings)
+  }
 }
 
 // Lives through one minute, in which the wall clock is `wall` ahead of UTC.
@@ -198,18 +257,21 @@ fn Worker.step(
     body_clock_lag: @clock.lag(wall),
   }
 
-  if is_asleep {
+  if not is_asleep and @state is :asleep(since) { @clock.note_sleep(since, minute, settings) }
+  @clock.drift(wall, settings)
+  @spend_minute(next, settings)
+  sample
+}
+
+fn Worker.spend_minute(edit self, state: State, settings: Settings) {
+  @state = state
+  if state is :asleep(_) {
     @pressure = approach(@pressure, 0.0, settings.pressure_fall)
     @grogginess = approach(@grogginess, settings.grogginess, settings.grogginess_fade)
   } else {
     @pressure = approach(@pressure, 1.0, settings.pressure_rise)
     @grogginess = approach(@grogginess, 0.0, settings.grogginess_fade)
-    if @state is :asleep(since) { @clock.note_sleep(since, minute, settings) }
   }
-
-  @clock.drift(wall, settings)
-  @state = next
-  sample
 }
 
 fn next_state(

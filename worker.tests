@@ -29,16 +29,9 @@ fn call(start: Int, length: Int) -> Commitment {
   Commitment { kind: :call_out, start, end: start + length }
 }
 
-test "with no commitments the worker sleeps an ordinary night, however tired they began" {
-  // Sleep begins and ends on whole minutes, so there's more than one routine to settle into.
-  (starting_pressure, routine) = each(
-    (0.0, "00:00-07:10 23:01-07:10 23:01-00:00"),
-    (0.3, "00:00-07:10 23:01-07:10 23:01-00:00"),
-    (1.0, "00:00-07:12 23:03-07:12 23:03-00:00"),
-  )
-
-  samples = lived([], 2, Settings { starting_pressure })
-  expect sleeps(samples) == routine
+test "with no commitments the worker sleeps an ordinary night, whatever starting_pressure is" {
+  samples = lived([], 2, Settings { starting_pressure: each(0.0, 0.3, 1.0) })
+  expect sleeps(samples) == "00:00-07:10 23:01-07:10 23:01-00:00"
   expect samples.all(sample => sample.body_clock_lag.abs() < 1.0)
 }
 

@@ -70,12 +70,13 @@ proof fn time_off_is_clear(time_off: [Period], samples: [Sample], scenario: Scen
 // The minute at which the worker was woken is one that a commitment demanded.
 proof fn wakings_have_a_cause(
   run: [Sample],
+  came_asleep: Bool,
   scenario: Scenario,
   zone: TimeZone,
   settings: Settings,
 ) {
   require settings.lead_in <= run.size, meets_demands(run, scenario, settings.lead_in)
-  require sleeps_by_the_rule(run, scenario, zone, settings)
+  require sleeps_by_the_rule(run, came_asleep, scenario, zone, settings)
 
   claim early_sleeps_have_a_cause(run[settings.lead_in..], scenario, zone, settings)
 }

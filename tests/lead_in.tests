@@ -87,6 +87,25 @@ test "with no lead-in the worker starts awake, whatever the hour" {
   expect spell.debt == 0 and 0.39 <= spell.lowest_alertness < 0.4
 }
 
+test "a call in the lead-in's first minute wakes the worker, who then goes back to sleep" {
+  call = Commitment { kind: :call_out, start: at(2, 1, 2), end: at(2, 1, 2) + 30 }
+  first = run(call.end, 1, [call], Settings { lead_in: 30 }).samples[0]
+  expect first.activity == :asleep and first.sleepiness < defaults.fall_asleep_at
+}
+
+test "a routine that takes seven weeks to settle has done so before the lead-in" {
+  faint = Settings {
+    lead_in: 1,
+    pressure_rise: 21.2,
+    rhythm_strength: 0.003,
+    adaptation_percent: 0,
+    sleep_need: 0,
+  }
+
+  lived = run(at(1, 1), 60, [], faint).samples.map(sample => sample.activity)
+  expect lived[day..] == lived[..59 * day]
+}
+
 test "a worker who has had no commitments brings no debt to work" {
   (start, settings) =
     each((at(2, 1), Settings { lead_in: 7 * day }), (at(2, 1, 23), Settings { debt_days: 28 }))
@@ -105,8 +124,9 @@ table Place | zone: Str {
 
 type LeadIn = Int where 1 <= it <= 30 * day
 
-// Returns what a worker does on each of the last two of 60 free days, if the two are the same. They
-// begin rested, and owe no sleep, and their body clock is on local time.
+// Returns what a worker does on the last of 60 free days, if every later day must be the same. They
+// begin rested, and owe no sleep, and their body clock is on local time. The pressure has to repeat
+// too, since some routines move by a minute every few days.
 fn steady_routine(given: Settings) -> List<Activity>? {
   settings = Settings {
     ..given,
@@ -117,8 +137,10 @@ fn steady_routine(given: Settings) -> List<Activity>? {
   }
 
   days_off = Scenario { start: 0, end: 60 * day, commitments: [] }
-  lived = simulate(days_off, TimeZone("UTC"), settings).samples[58 * day..].map(s => s.activity)
-  if lived[..day] == lived[day..] { copy lived[day..] } else { none }
+  lived = simulate(days_off, TimeZone("UTC"), settings).samples
+  if lived[58 * day..59 * day] != lived[59 * day..] { return none }
+
+  lived[59 * day..].map(sample => sample.activity)
 }
 
 // Expects two days off, from a local time on 1 February, to follow `routine` and to have no debt.
@@ -183,6 +205,9 @@ test "so is the usual one, however the body clock adapts" (
   })
 }
 
+// The usual sleep is half a minute from `usual_mid_sleep`, so the body clock moves by some seconds
+// in the lead-in's first days. That can tip a minute, so both of these lead-ins give it time to
+// stop.
 test "any run of shifts gives the same week, so long as the lead-in reaches back before it" (
   begins: DayMinutes,
   spare: LeadIn,
@@ -190,9 +215,8 @@ test "any run of shifts gives the same week, so long as the lead-in reaches back
 ) {
   set_time_limit(120s)
   shifts = weekdays(at(1, 25) + begins, 2)
-  fortnight = Settings { lead_in: 15 * day, adaptation_percent }
-  week = run(at(2, 1), 7, shifts, fortnight)
-  longer = run(at(2, 1), 7, shifts, Settings { ..fortnight, lead_in: 15 * day + spare })
+  week = run(at(2, 1), 7, shifts, Settings { adaptation_percent })
+  longer = run(at(2, 1), 7, shifts, Settings { adaptation_percent, lead_in: 28 * day + spare })
   expect longer.timeline == week.timeline
   expect longer.low_alertness == week.low_alertness
 }

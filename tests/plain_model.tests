@@ -1,5 +1,6 @@
 // Checks whole reports against a slow, plain version of the model, which shares no code with it.
-// It's given the report's own sleepiness to decide by, so that rounding can't tip a threshold.
+// Rounding mustn't tip a threshold. So in the run it's given the library's own sleepiness to decide
+// by, and for the days off before that, its curves are written to round as the library's do.
 
 import math { tau }
 import random
@@ -7,7 +8,7 @@ import ../calendar { TimeZone }
 import ../model { NapMinutes, Settings }
 import ../periods { Period, Totals }
 import ../roster { Activity, Commitment, Kind }
-import ../shiftsleep { Report, Scenario, simulate }
+import ../shiftsleep { Report, Scenario, simulate, whole_run }
 import ../spells { Spell }
 import ../worker { Sample }
 
@@ -106,19 +107,60 @@ fn is_lying_down(roster: [Commitment], minute: Int, change: Change, s: Settings)
 
 fn shorter_way(minutes: F64) -> F64 { (minutes + 720.0).floor_mod(1440.0) - 720.0 }
 
-fn expect_minutes(report: Report, scenario: Scenario, change: Change, s: Settings) {
-  var pressure: F64 = s.starting_pressure, grogginess = 0.0, body = change.before
-  var mid_sleep = F64(s.usual_mid_sleep) - change.before, slept = 0, woken: Int? = none
-  for at, sample in report.samples {
+fn rhythm_at(body_time: F64, s: Settings) -> F64 {
+  ticks = shorter_way(body_time - F64(s.low_point)) * 1440.0
+  s.rhythm_strength * (tau * ticks / (1440.0 * 1440.0)).cos()
+}
+
+// `slept` is the minutes of the sleep that's under way.
+data Body { pressure: F64, grogginess: F64 = 0.0, slept: Int = 0 }
+
+fn Body.pass_minute(edit self, is_asleep: Bool, s: Settings) {
+  fade = (-1.0 / 60.0 / s.grogginess_fade).exp()
+  if is_asleep {
+    @pressure *= (-1.0 / (60.0 * s.pressure_fall)).exp()
+    @grogginess = s.grogginess - (s.grogginess - @grogginess) * fade
+    @slept += 1
+  } else {
+    @pressure = 1.0 - (1.0 - @pressure) * (-1.0 / (60.0 * s.pressure_rise)).exp()
+    @grogginess *= fade
+    @slept = 0
+  }
+}
+
+// Lives through every minute of a year off, from a local midnight, and on until `start`.
+fn after_days_off(start: Int, ahead: F64, s: Settings) -> Body {
+  var body = Body { pressure: 0.0 }
+  time_of_day = (F64(start) + ahead).floor_mod(1440.0)
+  rhythms = List.filled_by(1440, n => rhythm_at(F64(n) + time_of_day.floor_mod(1.0), s))
+  for n in 0..365 * 1440 + time_of_day.floor().to_int_clamped(0, 1439) {
+    sleepiness = body.pressure + rhythms[n % 1440]
+    is_asleep = if body.slept > 0 { sleepiness > s.wake_at } else { sleepiness >= s.fall_asleep_at }
+    body.pass_minute(is_asleep, s)
+  }
+
+  body
+}
+
+// `scenario` covers all of `run`, which includes any lead-in.
+fn expect_minutes(run: [Sample], scenario: Scenario, change: Change, s: Settings) {
+  var body = if s.lead_in == 0 {
+    Body { pressure: s.starting_pressure }
+  } else {
+    after_days_off(scenario.start, change.before, s)
+  }
+
+  var clock = change.before, mid_sleep = F64(s.usual_mid_sleep) - change.before, woken: Int? = none
+  for at, sample in run {
+    Body { pressure, grogginess, slept } = body
     minute = scenario.start + at
     wall = ahead_of_utc(change, minute)
-    body_time = F64(minute.floor_mod(1440)) + body
-    rhythm = s.rhythm_strength * (tau * (body_time - F64(s.low_point)) / 1440.0).cos()
+    rhythm = rhythm_at(F64(minute.floor_mod(1440)) + clock, s)
     expect sample.pressure.is_near(pressure, 1e-9) and 0.0 <= sample.pressure <= 1.0
     hours_owed = F64(sample.debt) / 60.0
     expect sample.sleepiness.is_near(pressure + rhythm + hours_owed * s.debt_effect, 1e-4)
     expect sample.alertness.is_near(1.0 - sample.sleepiness - grogginess, 1e-9)
-    expect shorter_way(sample.body_clock_lag - (wall - body)).abs() < 0.02
+    expect shorter_way(sample.body_clock_lag - (wall - clock)).abs() < 0.02
 
     duty = required(scenario.commitments, minute)
     was_just_woken = woken is some(then) and minute - then <= s.resume_within
@@ -132,42 +174,32 @@ fn expect_minutes(report: Report, scenario: Scenario, change: Change, s: Setting
 
     expect sample.activity == (duty else if wants_sleep { :asleep } else { :free })
 
-    fade = (-1.0 / 60.0 / s.grogginess_fade).exp()
-    if sample.activity == :asleep {
-      pressure *= (-1.0 / 60.0 / s.pressure_fall).exp()
-      grogginess = s.grogginess - (s.grogginess - grogginess) * fade
-      slept += 1
-    } else {
-      pressure = 1.0 - (1.0 - pressure) * (-1.0 / 60.0 / s.pressure_rise).exp()
-      grogginess *= fade
-      if slept > 0 {
-        weight = F64(slept) / F64(slept + s.sleep_memory)
-        mid_sleep += weight
-          * shorter_way(F64(minute.floor_mod(1440)) - F64(slept) / 2.0 - mid_sleep)
-        woken = if wants_sleep { minute } else { none }
-        slept = 0
-      }
+    body.pass_minute(sample.activity == :asleep, s)
+    if sample.activity != :asleep and slept > 0 {
+      weight = F64(slept) / F64(slept + s.sleep_memory)
+      mid_sleep += weight * shorter_way(F64(minute.floor_mod(1440)) - F64(slept) / 2.0 - mid_sleep)
+      woken = if wants_sleep { minute } else { none }
     }
 
     lateness = shorter_way(mid_sleep + wall - F64(s.usual_mid_sleep))
-    gap = shorter_way(wall - lateness * F64(s.adaptation_percent) / 100.0 - body)
-    body += gap.clamp(-F64(s.max_delay_per_day) / 1440.0, F64(s.max_advance_per_day) / 1440.0)
+    gap = shorter_way(wall - lateness * F64(s.adaptation_percent) / 100.0 - clock)
+    clock += gap.clamp(-F64(s.max_delay_per_day) / 1440.0, F64(s.max_advance_per_day) / 1440.0)
   }
 }
 
 // Entry n is the minutes slept in the first n of the run.
-fn sleep_so_far(report: Report) -> List<Int> {
+fn sleep_so_far(run: [Sample]) -> List<Int> {
   var totals: List<Int> = [0]
-  for at, sample in report.samples {
+  for at, sample in run {
     totals.push(totals[at] + if sample.activity == :asleep { 1 } else { 0 })
   }
 
   totals
 }
 
-fn expect_debts(report: Report, s: Settings) {
-  slept = sleep_so_far(report)
-  for at, sample in report.samples {
+fn expect_debts(run: [Sample], s: Settings) {
+  slept = sleep_so_far(run)
+  for at, sample in run {
     var owed = 0
     for back in 1..=s.debt_days {
       from = at - back * 1440
@@ -220,10 +252,10 @@ fn is_working(roster: [Commitment], minute: Int) -> Bool {
   required(roster, minute) is some(:work | :call_out)
 }
 
-// Returns the spells that begin `lead_in` minutes or more into a report that has no lead-in.
-fn plain_spells(whole: Report, scenario: Scenario, lead_in: Int) -> List<Spell> {
+// Returns the spells that begin `lead_in` minutes or more into a run, which `scenario` covers.
+fn plain_spells(run: [Sample], scenario: Scenario, lead_in: Int) -> List<Spell> {
   Scenario { start, commitments, .. } = scenario
-  (run, slept) = (whole.samples, sleep_so_far(whole))
+  slept = sleep_so_far(run)
   var found = List<Spell>()
   for first in lead_in..run.size {
     if not is_working(commitments, start + first) { continue }
@@ -270,22 +302,26 @@ fn expect_agreement(
 
   scenario = Scenario { start, end: start + days * 1440, commitments: roster }
   report = simulate(scenario, zone, settings)
-  expect_minutes(report, scenario, change, settings)
-  expect_debts(report, settings)
+  expect_minutes(report.samples, scenario, change, settings)
+  expect_debts(report.samples, settings)
   expect_totals(report, scenario, settings)
   expect_clashes(report, scenario)
-  expect report.spells == plain_spells(report, scenario, 0)
+  expect report.spells == plain_spells(report.samples, scenario, 0)
 
   backward = simulate(Scenario { ..scenario, commitments: roster.reversed() }, zone, settings)
   expect backward.samples == report.samples
 
-  // Making the first minutes a lead-in only leaves them out of the report.
-  rest = Scenario { ..scenario, start: start + lead_in }
-  later = simulate(rest, zone, Settings { ..given, lead_in })
-  expect later.samples == report.samples[lead_in..]
+  // If the first minutes are a lead-in, the worker comes to them settled, and they aren't reported.
+  (rest, settled) = (Scenario { ..scenario, start: start + lead_in }, Settings { ..given, lead_in })
+  run = whole_run(rest, zone, settled)
+  expect_minutes(run, scenario, change, settled)
+  expect_debts(run, settled)
+
+  later = simulate(rest, zone, settled)
+  expect later.samples == run[lead_in..]
   expect_totals(later, rest, settings)
   expect_clashes(later, rest)
-  expect later.spells == plain_spells(report, scenario, lead_in)
+  expect later.spells == plain_spells(run, scenario, lead_in)
 }
 
 test "any roster across a clock change agrees with the plain model" (

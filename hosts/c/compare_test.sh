@@ -323,7 +323,7 @@ warning() {
 }
 
 # A stale usual_mid_sleep is warned of, but still used, so the worker sleeps from 03:01 to 11:10.
-with_settings 'low_point 360';  warning 186 306
+with_settings 'low_point 360';  warning 186 305
 printed '^2027-02-01 \.{10}z{23}\.{39}$'
 printed '^Sleep +16h18$'
 
@@ -331,18 +331,18 @@ printed '^Sleep +16h18$'
 run "${february}set low_point 360";  warning 186 305
 
 # It may be 15 minutes out either way, even across midnight, and doesn't matter without adaptation.
-for usual in 291 306 321; do with_settings 'low_point 360' "usual_mid_sleep $usual";  warning; done
-for usual in 290 322; do with_settings 'low_point 360' "usual_mid_sleep $usual";  warning $usual 306; done
+for usual in 290 305 320; do with_settings 'low_point 360' "usual_mid_sleep $usual";  warning; done
+for usual in 289 321; do with_settings 'low_point 360' "usual_mid_sleep $usual";  warning $usual 305; done
 for usual in 5 10; do with_settings 'low_point 50' "usual_mid_sleep $usual";  warning; done
 with_settings 'low_point 50' 'usual_mid_sleep 11';    warning 11 1435
 with_settings 'low_point 59' 'usual_mid_sleep 1430';  warning
 with_settings 'low_point 360' 'adaptation_percent 0';  warning
 
 # Which sleep is taken. The minutes of each were worked out apart from the library.
-with_settings 'pressure_rise 6' 'pressure_fall 2';                  warning 186 40    # The third, 1330 to 1631, is longest.
-with_settings 'pressure_rise 9' 'rhythm_strength 0';                warning 186 524   # Three tie, from 355 to 694 on.
-with_settings 'pressure_rise 8' 'pressure_fall 3' 'low_point 480';  warning 186 392   # A longer one touches the start.
-with_settings 'pressure_rise 8' 'pressure_fall 2' 'low_point 0';    warning 186 1317  # A longer one touches the end.
+with_settings 'pressure_rise 8' 'pressure_fall 2';                  warning 186 117   # The third, 1408 to 1706, is longest.
+with_settings 'pressure_rise 9' 'rhythm_strength 0';                warning 186 627   # Three tie, from 458 to 797 on.
+with_settings 'pressure_rise 9' 'pressure_fall 3' 'low_point 480';  warning 186 476   # A longer one touches the start.
+with_settings 'pressure_rise 9' 'pressure_fall 3';                  warning 186 1206  # A longer one touches each end.
 with_settings 'rhythm_strength 0' 'wake_at 0';         warning  # The worker never wakes.
 with_settings 'rhythm_strength 0' 'fall_asleep_at 1';  warning  # They never sleep.
 
@@ -355,15 +355,15 @@ owes() { echo "Check setting  sleep_need leaves a debt of up to $1 with no commi
 
 # Debt that the settings cause is warned of, with or without adaptation.
 run "$february";                                                  findings
-run "${february}set sleep_need 540";                              findings "$(owes 2h12)";  printed '^Sleep +17h22$'
-run "${february}set sleep_need 540\nset adaptation_percent 0";    findings "$(owes 2h12)"
+run "${february}set sleep_need 540";                              findings "$(owes 2h11)";  printed '^Sleep +17h22$'
+run "${february}set sleep_need 540\nset adaptation_percent 0";    findings "$(owes 2h11)"
 agreed_with 'set sleep_need 540' '';                              differing 'sleep_need 540 480'
 
 # Undisturbed nights are 489 minutes long. Debt is warned of even if it has no effect, and after usual_mid_sleep.
 with_settings 'sleep_need 489';                  findings
 with_settings 'sleep_need 490' 'debt_days 1';    findings "$(owes 0h01)"
 with_settings 'sleep_need 490' 'low_point 360'
-findings 'Check setting  usual_mid_sleep is 186, but the other settings give 306' "$(owes 0h07)"
+findings 'Check setting  usual_mid_sleep is 186, but the other settings give 305' "$(owes 0h07)"
 
 # A routine that meets the need isn't warned of, even if the debt looks back over all of the check's lead-in.
 run "${february}set debt_days 28\nset sleep_need 485\nset lead_in 80640";  findings
@@ -379,7 +379,7 @@ run "zone Asia/Kathmandu\nperiod 2027-06-01T09:00 2027-06-02T09:00
   $(line shift 06-02T06:00 06-02T14:00)
   $(line duty 06-02T08:00 06-02T09:00)
   $(line duty 07-02T08:00 07-02T09:00)"
-warning 186 306
+warning 186 305
 sed '1,/^z asleep/d; /^Roster/,$d; /^$/d; s/  .*//; s/^2027.*/Spell/' "$work/out" | uniq > "$work/listed"
 printf '%s\n' 'Check setting' 'Not modeled' 'Quick return' 'Cut by a call' Clash 'Low alertness' Work Spell |
   diff -u - "$work/listed"
