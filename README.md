@@ -45,6 +45,37 @@ If the clocks show one twice, end it with `a` for the first or `b` for the secon
 | `KIND START END READY THERE BACK WIND_DOWN` | A `shift`, `call_out`, `duty` or `travel`, with the minutes spent getting ready, traveling each way and winding down. |
 | `set NAME VALUE` | One of the settings in [model.stet](model.stet). |
 
+## How the worker starts, and two limits on a comparison
+The model first runs through a lead-in, which is the 28 days before the period unless you set `lead_in`, in minutes.
+A roster can't say how the worker lived before that, so one rule does. They had only days off, no debt, and a body
+clock on local time. They come to the lead-in settled in that routine, asleep or awake as the hour has it. Those days
+are assumed, so they count in no debt or total, and never fill in a `?`. With `lead_in` 0 there are no such days, and
+the worker starts awake at `starting_pressure`, which has no effect otherwise.
+
+**Two things can still reverse a comparison, and neither brings a warning.** These examples have 8-hour shifts from
+Monday to Friday, with margins of `40 45 45 60`. Each figure is the low alertness at work in the week from 1 February
+2027, in London.
+
+1. **A lead-in that begins partway through a run of shifts can change the answer,** unless it's lengthened to reach
+   back before them. Shifts from 02:00 that began on 4 January give 0h00 with a lead-in of 21 days, and 25h50 with one
+   of 35 (`set lead_in 50400`). So put the whole run in the file, and lengthen the lead-in until no earlier line is
+   `Not modeled`. Then add a week (`debt_days`), since the debt counts only the whole days that were modeled. Here
+   a lead-in of 28 days, which begins just two hours before the first shift, still gives 0h00.
+2. **The worker can settle into morning or evening sleep,** and a small thing can decide which. One who sleeps straight
+   after a night shift comes to the next one tired, and one who sleeps just before it comes fresh. So one old call-out,
+   or ten minutes on a shift's start, can tip a whole week. Shifts from 01:00 that began on 11 January give 23h08. Add
+   a call-out from 11:00 to 13:00 on that first day, and they give 0h00. A first week of shifts from 02:20 gives 29h42,
+   and from 02:30 it gives 0h00.
+
+**To check a comparison for the second,** look at where the `z`s fall between the shifts on each chart. If one worker
+sleeps in the morning and the other in the evening, the difference may come from that alone. Then, whatever the charts
+show, run copies of each roster with its shifts 10 and 30 minutes earlier and later, and with and without each call-out
+or duty in the lead-in. If the sleep changes sides, or a figure jumps by hours, give both results, and don't rest the
+comparison on either.
+
+All of this supposes that the settings give a steady daily routine, as the defaults do. To see, run yours for a week
+with no commitments and `set lead_in 1`. If the chart's rows differ, the date that the period starts can matter too.
+
 ## Sleep debt, and what the worker brings to work
 The debt is how far the worker's recent sleep falls short of what they need. By default they need 8 hours
 a day (`sleep_need`), and the last 7 days count (`debt_days`). So someone who has slept 53 hours in the last
@@ -152,7 +183,8 @@ For every scenario, zone and choice of settings, when `simulate` returns a repor
   Every other minute is rest, and time off is exactly the minutes outside work.
 - **A free worker falls asleep exactly when they're sleepy enough.** That's at `fall_asleep_at`. The lower `resume_at`
   is enough in the time for a nap, or if a commitment cut their last sleep short within `resume_within` minutes.
-  They sleep until they're rested or needed. This holds in the lead-in too.
+  They sleep until they're rested or needed. This holds in the lead-in too. A sleep that's under way as the lead-in
+  begins is taken as given, and with `lead_in` 0 there's none.
 - **The time for a nap** is exactly the `nap_length` minutes before the worker has to be up for a night shift, even
   one after the scenario's end. So there's none for a call-out, or with `nap_length` 0. That time isn't always slept.
 - **The body clock never jumps.** From each minute of the report to the next, it moves no faster than the settings
@@ -181,12 +213,16 @@ call. So is the assumption that the body clock's target is a number, within a da
 
 ## What's only tested
 These are compared with a separate plain model: the numbers for pressure, sleepiness, alertness and the
-body clock's lag; telling getting ready from winding down;
+body clock's lag; the state in which the worker comes to the lead-in; telling getting ready from winding down;
 the scenario's total of low alertness; and the clashes. That's done on random rosters,
 settings and lead-ins, across ten changes of the clocks in nine zones. Some are behind UTC or off it by
 part of an hour, and one crosses the date line. Random rosters and settings also test that with
 `debt_effect` 0, the debt changes nothing else in the samples; that with no night shift, `nap_length` changes
 nothing in the report; and that a call-out changes no sample before the phone rings.
+
+Drawn settings, starts and lead-ins test that a worker with no commitments keeps a steady routine from the first
+minute, and has no debt if it meets `sleep_need`. For routines other than the default one, that's with
+`adaptation_percent` 0. Drawn runs of shifts test that more days off at the lead-in's start change nothing in the timeline.
 
 The date and the showing that `to_wall_time` gives, the defaults and the C programs have tests of their
 own. The C caller's quick returns, short gaps around calls, commitments that

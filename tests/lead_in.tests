@@ -114,6 +114,23 @@ test "a worker who has had no commitments brings no debt to work" {
   expect run(start, 2, [work], settings).spells[0].debt == 0
 }
 
+test "the two limits that remain have the examples that README.md gives" {
+  (from_one, from_two) = (weekdays(at(1, 11, 1), 4), weekdays(at(1, 4, 2), 5))
+  call = Commitment { kind: :call_out, start: at(1, 11, 11), end: at(1, 11, 13) }
+  (roster, days, low) = each(
+    (from_two, 21, 0),
+    (from_two, 28, 0),
+    (from_two, 35, 25 * 60 + 50),
+    (from_one, 28, 23 * 60 + 8),
+    (from_one + [call], 28, 0),
+    (weekdays(at(2, 1, 2) + 20, 1), 28, 29 * 60 + 42),
+    (weekdays(at(2, 1, 2) + 30, 1), 28, 0),
+  )
+
+  expect run(at(2, 1), 7, roster, Settings { lead_in: days * day }).low_alertness_minutes.work
+    == low
+}
+
 // The clocks don't change in these places in January or February.
 table Place | zone: Str {
   uk        | "Europe/London"
