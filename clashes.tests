@@ -1,0 +1,60 @@
+import ./calendar { TimeZone }
+import ./model { Settings }
+import ./roster { Kind }
+import ./shiftsleep { Report, Scenario, simulate }
+
+const utc = TimeZone("UTC")
+
+// The four margins are in the order of a roster file's.
+fn line(kind: Kind, start: Minute, end: Minute, margins: [Int; 4]) -> Commitment {
+  [get_ready, travel_before, travel_after, wind_down] = margins
+  Commitment { kind, start, end, get_ready, travel_before, travel_after, wind_down }
+}
+
+const usual = [40, 45, 45, 60]
+const the_day = line(:shift, 8 * 60, 16 * 60, usual)
+
+fn report_of(commitments: [Commitment], start: Minute = 0, end: Minute = 2 * 1440) -> Report {
+  simulate(Scenario { start, end, commitments }, utc, Settings { lead_in: 0 })
+}
+
+test "work that runs on from a shift loses no journey" {
+  (more, travel) = each(
+    (line(:shift, 16 * 60, 18 * 60, usual), 90),
+    (line(:call_out, 16 * 60, 18 * 60, [10, 35, 35, 20]), 80),
+  )
+
+  report = report_of([the_day, more])
+  expect report.clashes == [] and report.lost_to_clashes == 0
+  expect report.minutes.travel == travel
+}
+
+test "a call-out during a shift takes only the shift's minutes" {
+  report = report_of([the_day, line(:call_out, 10 * 60, 11 * 60, [0, 30, 30, 0])])
+  expect report.clashes == [Clash { commitment: 0, minutes_lost: 60, travel_lost: 0 }]
+  expect report.lost_to_clashes == 60
+}
+
+test "a spell that's left with no journey home has a clash" {
+  report = report_of([the_day, line(:shift, 16 * 60, 18 * 60, [40, 45, 0, 60])])
+  expect report.clashes == [Clash { commitment: 0, minutes_lost: 0, travel_lost: 45 }]
+  expect report.lost_to_clashes == 45
+}
+
+test "a journey still loses to the work of another spell" {
+  expect report_of([the_day, line(:shift, 16 * 60 + 30, 18 * 60, usual)]).clashes == [
+    Clash { commitment: 0, minutes_lost: 0, travel_lost: 15 },
+    Clash { commitment: 1, minutes_lost: 0, travel_lost: 15 },
+  ]
+}
+
+test "a duty is no part of a spell, so its journey is still lost" {
+  expect report_of([the_day, line(:duty, 16 * 60, 18 * 60, usual)]).clashes
+    == [Clash { commitment: 1, minutes_lost: 45, travel_lost: 45 }]
+}
+
+test "a spell goes by all the work that's given, even outside the period" {
+  overtime = line(:shift, 16 * 60, 18 * 60, usual)
+  report = report_of([the_day, overtime], each(15 * 60, 16 * 60), each(16 * 60 + 1, 17 * 60))
+  expect report.clashes == [] and report.lost_to_clashes == 0
+}
