@@ -232,20 +232,43 @@ fn expect_totals(report: Report, scenario: Scenario, s: Settings) {
   }
 }
 
+// Whether a minute of a line's journey is in its own spell, and that has a journey the same way.
+fn is_needless(roster: [Commitment], c: Commitment, minute: Int) -> Bool {
+  if c.kind is :duty | :travel { return false }
+
+  var first = c.start, end = c.end
+  while is_working(roster, first - 1) { first -= 1 }
+  while is_working(roster, end) { end += 1 }
+
+  work = roster.filter(line => line.kind is :shift | :call_out)
+  (first <= minute < c.start and work.any(line => line.start == first and line.travel_before > 0))
+    or (c.end <= minute < end and work.any(line => line.end == end and line.travel_after > 0))
+}
+
 fn expect_clashes(report: Report, scenario: Scenario) {
-  var expected = List<(Int, Int, Int)>()
+  var expected = List<(Int, Int, Int)>(), lost = Set<(Int, Text)>()
   for index, c in scenario.commitments {
     wanted = if c.kind == :shift { "work" } else { c.kind.name }
     var minutes = 0, travel = 0
     for at, sample in report.samples {
-      if is_during(c, scenario.start + at) and sample.activity.name != wanted { minutes += 1 }
-      if is_on_the_way(c, scenario.start + at) and sample.activity != :travel { travel += 1 }
+      minute = scenario.start + at
+      if is_during(c, minute) and sample.activity.name != wanted {
+        minutes += 1
+        lost.add((minute, wanted))
+      }
+
+      if not is_on_the_way(c, minute) or sample.activity == :travel { continue }
+      if is_needless(scenario.commitments, c, minute) { continue }
+
+      travel += 1
+      lost.add((minute, "travel"))
     }
 
     if minutes > 0 or travel > 0 { expected.push((index, minutes, travel)) }
   }
 
   expect report.clashes.map(c => (Int(c.commitment), c.minutes_lost, c.travel_lost)) == expected
+  expect report.lost_to_clashes == lost.size
 }
 
 fn is_working(roster: [Commitment], minute: Int) -> Bool {
@@ -361,6 +384,74 @@ test "so do naps of any length, on rosters with many nights" (
 test "so do naps across every change of the clocks" {
   settings = Settings { nap_length: each(90, 240) }
   expect_agreement(1, each(Change.all), 3000, settings, has_nights: true)
+}
+
+// These are a few minutes long, so that they often touch, tie or miss by one.
+fn crowded_roster(seed: u64) -> List<Commitment> {
+  var rng = random.new(seed), roster = List<Commitment>()
+  for _ in 0..rng.below(8) {
+    start = 10 + rng.below(12)
+    roster.push(Commitment {
+      kind: [Kind.shift, :call_out, Kind.all[rng.below(4)]][rng.below(3)],
+      start,
+      end: start + 1 + rng.below(4),
+      travel_before: rng.below(2) * rng.below(8),
+      travel_after: rng.below(2) * rng.below(8),
+    })
+  }
+
+  roster
+}
+
+fn crowded_report(scenario: Scenario) -> Report {
+  simulate(scenario, TimeZone("UTC"), Settings { lead_in: 0 })
+}
+
+test "so do the clashes of crowded lines, wherever the period cuts them" (seed: u64) {
+  (start, end) = each((0, 40), (0, 15), (15, 18), (18, 40))
+  scenario = Scenario { start, end, commitments: crowded_roster(seed) }
+  expect_clashes(crowded_report(scenario), scenario)
+}
+
+// The plain model could share a mistake in the rule for journeys, so the next two don't go by it.
+test "a spell that's given a journey there, or home, makes one in full or has a clash" (seed: u64) {
+  roster = crowded_roster(seed)
+  report = crowded_report(Scenario { start: 0, end: 40, commitments: roster })
+  is_homeward = each(false, true)
+  for spell in report.spells {
+    var has_journey = false, is_accounted_for = false
+    for index, c in roster {
+      journey = if is_homeward {
+        report.samples[c.end..c.end + c.travel_after]
+      } else {
+        report.samples[c.start - c.travel_before..c.start]
+      }
+
+      is_in_spell = c.kind is :shift | :call_out and spell.start <= c.start < spell.end
+      if not is_in_spell or journey.is_empty() { continue }
+
+      has_journey = true
+      is_made = journey.all(sample => sample.activity == :travel)
+      is_reported = report.clashes.any(clash => clash.commitment == index and clash.travel_lost > 0)
+      if is_made or is_reported { is_accounted_for = true }
+    }
+
+    expect is_accounted_for == has_journey
+  }
+}
+
+test "however a shift is split into lines, with its journeys on each, it has no clash" (seed: u64) {
+  var rng = random.new(seed), lines = List<Commitment>(), start = 10
+  (travel_before, travel_after) = (rng.below(2) * 7, 1 + rng.below(7))
+  for _ in 0..=rng.below(5) {
+    end = start + 1 + rng.below(9)
+    lines.push(Commitment { kind: :shift, start, end, travel_before, travel_after })
+    start = end - rng.below(end - start)
+  }
+
+  rng.shuffle(edit lines)
+  report = crowded_report(Scenario { start: 0, end: 80, commitments: lines })
+  expect report.clashes == [] and report.lost_to_clashes == 0
 }
 
 // The plain model could share a mistake in the rule for sleep, so this doesn't go by it.

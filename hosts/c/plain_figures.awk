@@ -30,7 +30,12 @@ function draw_commitment(line,  kind, from, to, there, back, ready, wind_down, m
   if (kind == "shift" && (hour >= 18 || hour <= 1) && to - from >= 360) up_for_night[line] = from - there - ready
   ask("travel", from - there, from)
   ask(kind, from, to)
+  if (kind == "travel") ask("needed travel", from, to)
   ask("travel", to, to + back)
+  is_work_line[line] = kind == "shift" || kind == "call_out"
+  sets_off[line] = from - there; arrives[line] = from; leaves[line] = to; is_home[line] = to + back
+  if (is_work_line[line] && there) has_journey_to[from] = 1
+  if (is_work_line[line] && back) has_journey_from[to] = 1
 }
 
 function list_not_modeled(  line, minute, is_missed, listed) {
@@ -96,8 +101,17 @@ function print_longest_rest(  minute, so_far, longest, first) {
   print "Longest continuous rest", hours_of(longest) (longest && (longest == first || longest == so_far) ? "+" : "")
 }
 
+# Work's journey isn't needed inside its own spell, if the spell has one that way.
+function ask_needed_travel(line,  first, last) {
+  for (first = arrives[line]; is_work_line[line] && is_work(first - 1);) first--
+  for (last = leaves[line]; is_work_line[line] && is_work(last);) last++
+  ask("needed travel", sets_off[line], has_journey_to[first] ? first : arrives[line])
+  ask("needed travel", has_journey_from[last] ? last : leaves[line], is_home[line])
+}
+
 # A minute goes to one of the things that are asked of it, and the others lose it.
-function print_lost(  minute, k, wanted, lost) {
+function print_lost(  line, minute, k, wanted, lost) {
+  for (line = 3; line <= last_line; line++) ask_needed_travel(line)
   for (minute = start; minute < end; minute++) {
     wanted = 0
     for (k in kinds) wanted += asked[kinds[k], minute]
@@ -107,7 +121,7 @@ function print_lost(  minute, k, wanted, lost) {
 }
 
 BEGIN {
-  split("duty travel shift call_out", kinds)
+  split("duty,needed travel,shift,call_out", kinds, ",")
   choice_count = split(mix, choices)
   start = 720 + near_hour(24)
   end = start + near_hour(30)
