@@ -26,6 +26,7 @@
 15. Unless `lead_in` is 0, a worker with no commitments and a steady daily routine keeps to it from the first
     minute, whatever hour that is.
 16. If that routine meets `sleep_need`, they have no debt and get no warning of one.
+17. A spell never loses its only journey there, or home, without a clash being reported.
 
 ## Other rules that a user would notice
 - Commitments that overlap aren't refused. The most pressing activity gets the minute, and the clash is
@@ -34,6 +35,9 @@
   and don't clash. If both lose it, each is listed as a clash, but the total lost counts it once.
 - The library knows no places, so two duties or two journeys at once are taken to be done together.
   A school run's journey during a commute is no clash.
+- A journey to a shift or call-out loses nothing to work in its own spell, if a line that begins that spell has
+  a journey there. Nor does a journey home, if a line that ends the spell has one. Spells go by all the work
+  that's given, even outside the period. That holds for each clash and for the total, and moves no minute.
 - It isn't a clash to lose time for getting ready or winding down.
 - Clashes go minute by minute, so the worker still gets ready for a duty that work then displaces.
 - Both senses of "continuous rest" are reported, since which one counts is a legal conclusion. Rest is

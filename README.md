@@ -45,6 +45,10 @@ If the clocks show one twice, end it with `a` for the first or `b` for the secon
 | `KIND START END READY THERE BACK WIND_DOWN` | A `shift`, `call_out`, `duty` or `travel`, with the minutes spent getting ready, traveling each way and winding down. |
 | `set NAME VALUE` | One of the settings in [model.stet](model.stet). |
 
+Overtime, or a call-out that runs on from a shift, can have a line of its own with the usual journeys. The
+ones that fall inside that spell of work aren't a `Clash`, so long as the spell still begins with a journey
+there and ends with one home. Each way is judged by itself.
+
 ## How the worker starts, and two limits on a comparison
 The model first runs through a lead-in, which is the 28 days before the period unless you set `lead_in`, in minutes.
 A roster can't say how the worker lived before that, so one rule does. They had only days off, no debt, and a body
@@ -214,7 +218,7 @@ call. So is the assumption that the body clock's target is a number, within a da
 ## What's only tested
 These are compared with a separate plain model: the numbers for pressure, sleepiness, alertness and the
 body clock's lag; the state in which the worker comes to the lead-in; telling getting ready from winding down;
-the scenario's total of low alertness; and the clashes. That's done on random rosters,
+the scenario's total of low alertness; and the clashes and their total. That's done on random rosters,
 settings and lead-ins, across ten changes of the clocks in nine zones. Some are behind UTC or off it by
 part of an hour, and one crosses the date line. Random rosters and settings also test that with
 `debt_effect` 0, the debt changes nothing else in the samples; that with no night shift, `nap_length` changes

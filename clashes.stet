@@ -8,22 +8,67 @@ import ./worker { Sample }
 pub data Clash {
   commitment: Size,   // Its index in the scenario.
   minutes_lost: Int,  // Between its start and its end.
-  travel_lost: Int,   // Of the journeys there and back.
+  travel_lost: Int,   // Of the journeys there and back, unless its spell had no need of them.
 }
+
+// A spell of work, by all the commitments that are given. It has a journey there if a line that
+// begins it does, and one home if a line that ends it does.
+data WholeSpell { start: Minute, end: Minute, has_journey_there: Bool, has_journey_home: Bool }
 
 // Returns the clashes in `samples`, whose first minute is `start`, in the order of `commitments`.
 pub fn find(commitments: [Commitment], samples: [Sample], start: Minute) -> List<Clash> {
+  spells = whole_spells(commitments)
   var clashes = List<Clash>()
   for index, c in commitments {
+    (arrives, leaves) = stay(c, spells)
     minutes_lost = lost(c, c.start, c.end, samples, start)
-    travel_lost = lost(c, c.start - c.travel_before, c.start, samples, start)
-      + lost(c, c.end, c.end + c.travel_after, samples, start)
+    travel_lost = lost(c, c.start - c.travel_before, arrives, samples, start)
+      + lost(c, leaves, c.end + c.travel_after, samples, start)
     if minutes_lost + travel_lost > 0 {
       clashes.push(Clash { commitment: index, minutes_lost, travel_lost })
     }
   }
 
   clashes
+}
+
+// Returns the spells in order.
+fn whole_spells(commitments: [Commitment]) -> List<WholeSpell> {
+  var spells = List<WholeSpell>()
+  for c in commitments.filter(c => c.is_work()).sorted_by(c => c.start) {
+    if spells.is_empty() or spells[spells.size - 1].end < c.start {
+      spells.push(WholeSpell {
+        start: c.start,
+        end: c.end,
+        has_journey_there: false,
+        has_journey_home: false,
+      })
+    }
+
+    edit spell = spells[spells.size - 1]
+    if c.end > spell.end {
+      spell.end = c.end
+      spell.has_journey_home = false
+    }
+
+    if c.start == spell.start and c.travel_before > 0 { spell.has_journey_there = true }
+    if c.end == spell.end and c.travel_after > 0 { spell.has_journey_home = true }
+  }
+
+  spells
+}
+
+// Returns when the worker arrives for a commitment, and when they leave. Between the two they need
+// no journey for it. Work shares its spell's journeys, if that has them.
+fn stay(c: Commitment, spells: [WholeSpell]) -> (Minute, Minute) {
+  if not c.is_work() { return (c.start, c.end) }
+
+  found = spells.get(spells.partition_point(spell => spell.end < c.end))
+  spell = found else panic("all work is in a spell")
+  (
+    if spell.has_journey_there { spell.start } else { c.start },
+    if spell.has_journey_home { spell.end } else { c.end },
+  )
 }
 
 // Counts the sampled minutes in `from..to` that didn't go to what the commitment asked for.
@@ -46,10 +91,14 @@ pub fn total_lost(commitments: [Commitment], samples: [Sample], start: Minute) -
 
 // A minute counts once, however many commitments wanted it for this activity.
 fn lost_by(wanted: Activity, commitments: [Commitment], samples: [Sample], start: Minute) -> Size {
+  spells = whole_spells(commitments)
   var is_lost = List.filled(samples.size, false)
   for c in commitments {
+    (arrives, leaves) = stay(c, spells)
     for at in max(c.up_at() - start, 0)..min(c.free_at() - start, samples.size) {
-      if c.demand(start + at) == wanted and samples[at].activity != wanted { is_lost[at] = true }
+      minute = start + at
+      if arrives <= minute < c.start or c.end <= minute < leaves { continue }
+      if c.demand(minute) == wanted and samples[at].activity != wanted { is_lost[at] = true }
     }
   }
 

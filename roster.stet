@@ -36,6 +36,8 @@ pub data Commitment {
   wind_down: Minutes = 0,
 }
 
+pub fn Commitment.is_work(self) -> Bool { @kind is :shift | :call_out }
+
 // When the worker has to be up. For a call-out, that's when the phone rings.
 pub fn Commitment.up_at(self) -> Int { @start - @travel_before - @get_ready }
 
