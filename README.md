@@ -195,6 +195,10 @@ For every scenario, zone and choice of settings, when `simulate` returns a repor
   allow, even when the clocks change. That it moves at all, and which way, is only tested.
 - **The periods of rest, time off and low alertness** cover exactly the scenario's minutes that qualify, and none is
   cut in two.
+- **A spell never loses its only journey there, or home, without a clash.** If any journey loses a minute of the scenario,
+  `clashes` shows its line losing travel. Only a line of work can be let off, and only for minutes of its own spell, where
+  an earlier line has a journey there or a later one has a journey home. That it is let off then, and how many minutes
+  each clash and the total give, are only tested.
 - **Each minute's debt** is exactly the shortfall in the sleep before it, lead-in included.
 - **The spells** are exactly the stretches of work that begin in the scenario, in order, and cut at its end. Each one's
   sleep in 24 and 48 hours, debt, lowest alertness and time awake by home are what the minutes show, lead-in included.
@@ -213,7 +217,8 @@ so they don't say that a call has enough memory.
 
 ## What's checked at run time
 The ranges of the values that C passes in, and the order of the three thresholds, are checked on every
-call. So is the assumption that the body clock's target is a number, within a day of the wall clock.
+call. So is the assumption that the body clock's target is a number, within a day of the wall clock, and
+the assumption that each line of work is found in one of the spells that its journeys are judged by.
 
 ## What's only tested
 These are compared with a separate plain model: the numbers for pressure, sleepiness, alertness and the

@@ -17,9 +17,20 @@ data WholeSpell { start: Minute, end: Minute, has_journey_there: Bool, has_journ
 
 // Returns the clashes in `samples`, whose first minute is `start`, in the order of `commitments`.
 pub fn find(commitments: [Commitment], samples: [Sample], start: Minute) -> List<Clash> {
+  proved require every c in commitments { c.start < c.end }
+
+  claim every index, c in commitments {
+    has_lost_travel(result, index) or loses_no_needed_journey(c, commitments, samples, start)
+  }
+
   spells = whole_spells(commitments)
   var clashes = List<Clash>()
   for index, c in commitments {
+    invariant every done in 0..index {
+      has_lost_travel(clashes, done)
+        or loses_no_needed_journey(commitments[done], commitments, samples, start)
+    }
+
     (arrives, leaves) = stay(c, spells)
     minutes_lost = lost(c, c.start, c.end, samples, start)
     travel_lost = lost(c, c.start - c.travel_before, arrives, samples, start)
@@ -34,8 +45,12 @@ pub fn find(commitments: [Commitment], samples: [Sample], start: Minute) -> List
 
 // Returns the spells in order.
 fn whole_spells(commitments: [Commitment]) -> List<WholeSpell> {
+  claim every spell in result { is_borne_out(spell, commitments) }
+
   var spells = List<WholeSpell>()
   for c in commitments.filter(c => c.is_work()).sorted_by(c => c.start) {
+    invariant every spell in spells { is_borne_out(spell, commitments) }
+
     if spells.is_empty() or spells[spells.size - 1].end < c.start {
       spells.push(WholeSpell {
         start: c.start,
@@ -63,8 +78,10 @@ fn whole_spells(commitments: [Commitment]) -> List<WholeSpell> {
 fn stay(c: Commitment, spells: [WholeSpell]) -> (Minute, Minute) {
   if not c.is_work() { return (c.start, c.end) }
 
-  found = spells.get(spells.partition_point(spell => spell.end < c.end))
-  spell = found else panic("all work is in a spell")
+  at = spells.partition_point(spell => spell.end < c.end)
+  if at == spells.size or spells[at].start > c.start { panic("all work is in a spell") }
+
+  spell = spells[at]
   (
     if spell.has_journey_there { spell.start } else { c.start },
     if spell.has_journey_home { spell.end } else { c.end },
@@ -73,6 +90,12 @@ fn stay(c: Commitment, spells: [WholeSpell]) -> (Minute, Minute) {
 
 // Counts the sampled minutes in `from..to` that didn't go to what the commitment asked for.
 fn lost(commitment: Commitment, from: Int, to: Int, samples: [Sample], start: Minute) -> Size {
+  claim if result == 0 {
+    every minute in max(from, start)..min(to, start + samples.size) {
+      samples[minute - start].activity == commitment.demand(minute)
+    }
+  }
+
   var count = 0
   for minute in max(from, start)..min(to, start + samples.size) {
     if samples[minute - start].activity != commitment.demand(minute) { count += 1 }
@@ -103,4 +126,65 @@ fn lost_by(wanted: Activity, commitments: [Commitment], samples: [Sample], start
   }
 
   is_lost.count(mark => mark)
+}
+
+pub spec fn has_lost_travel(clashes: [Clash], index: Int) -> Bool {
+  any clash in clashes { clash.commitment == index and clash.travel_lost > 0 }
+}
+
+// Each sampled minute of a commitment's journeys is spent traveling, unless a line further out in
+// the same spell has a journey that way. So a spell's outermost journeys are never let off.
+pub spec fn loses_no_needed_journey(
+  c: Commitment,
+  commitments: [Commitment],
+  samples: [Sample],
+  start: Int,
+) -> Bool {
+  every at, sample in samples {
+    minute = start + at
+    is_going = c.start - c.travel_before <= minute < c.start
+    is_returning = c.end <= minute < c.end + c.travel_after
+    sample.activity == :travel
+      or not (is_going or is_returning)
+      or (is_going and has_come_by(minute, c, commitments))
+      or (is_returning and leaves_after(minute, c, commitments))
+  }
+}
+
+// Whether a line with a journey there has begun by `minute`, and work runs on from it to `c`.
+spec fn has_come_by(minute: Int, c: Commitment, commitments: [Commitment]) -> Bool {
+  c.kind is :shift | :call_out and any other in commitments {
+    other.kind is :shift | :call_out
+      and other.travel_before > 0
+      and other.start <= minute
+      and is_work_between(commitments, other.start, c.start)
+  }
+}
+
+// Whether a line with a journey home ends after `minute`, and work runs on from `c` to there.
+spec fn leaves_after(minute: Int, c: Commitment, commitments: [Commitment]) -> Bool {
+  c.kind is :shift | :call_out and any other in commitments {
+    other.kind is :shift | :call_out
+      and other.travel_after > 0
+      and minute < other.end
+      and is_work_between(commitments, c.end, other.end)
+  }
+}
+
+spec fn is_borne_out(spell: WholeSpell, commitments: [Commitment]) -> Bool {
+  is_work_between(commitments, spell.start, spell.end)
+    and (not spell.has_journey_there or any c in commitments {
+      c.kind is :shift | :call_out and c.start == spell.start and c.travel_before > 0
+    })
+    and (not spell.has_journey_home or any c in commitments {
+      c.kind is :shift | :call_out and c.end == spell.end and c.travel_after > 0
+    })
+}
+
+spec fn is_work_between(commitments: [Commitment], from: Int, to: Int) -> Bool {
+  every minute in from..to { is_work_at(commitments, minute) }
+}
+
+spec fn is_work_at(commitments: [Commitment], minute: Int) -> Bool {
+  any c in commitments { c.kind is :shift | :call_out and c.start <= minute < c.end }
 }

@@ -202,6 +202,14 @@ export fn simulate(scenario: Scenario, zone: TimeZone, settings: Settings) -> Re
     }
   }
 
+  // **A spell never loses its only journey** there, or home, without a clash.
+  claim if succeeds {
+    every index, c in scenario.commitments {
+      clashes.has_lost_travel(result.clashes, index)
+        or clashes.loses_no_needed_journey(c, scenario.commitments, result.samples, scenario.start)
+    }
+  }
+
   Scenario { start, end, commitments } = scenario
   if end <= start { fail :empty_scenario }
 
