@@ -49,14 +49,21 @@ refused "${head}call_out 2027-10-31T01:30 2027-10-31T03:00 0 0 0 0" 'bad:3: the 
 refused "${head}\ncall_out 2027-10-31T01:10b 2027-10-31T01:50a 0 0 0 0" 'bad:4: it has to end after'
 refused "${head}set coffee 2" 'bad:3: unknown setting'
 refused "${head}set wake_at low" 'bad:3: expected a number'
-refused "${head}set wake_at 0.9" 'wake_at < resume_at'
+refused "${head}set wake_at 1.5" 'bad:3: wake_at is out of range: it has to be a number from 0 to 1'
+refused "${head}set wake_at 0.5" 'bad:3: wake_at must be under resume_at, which may be at most fall_asleep_at'
+refused "${head}set wake_at 0.9" 'bad:3: wake_at must be under resume_at'
 refused "${head}set sleep_need 1440" 'out of range'
 refused "${head}set debt_days 0" 'out of range'
 refused "${head}set debt_days 29" 'out of range'
 refused "${head}set debt_effect 1.01" 'out of range'
 refused "${head}set debt_effect -0.01" 'out of range'
-refused "${head}set nap_length 241" 'out of range'
-refused "${head}set nap_length -1" 'bad:3: expected a whole number'
+refused "${head}set nap_length 241" 'bad:3: nap_length is out of range: it has to be a whole number from 0 to 240'
+refused "${head}set nap_length -1" 'bad:3: expected a whole number from 0 to 240 for nap_length'
+
+# A later line can put a setting right, unless the earlier one couldn't be read.
+run "${head}set nap_length 241\nset nap_length 90"
+run "${head}set wake_at 0.5\nset resume_at 0.6"
+refused "${head}set nap_length -1\nset nap_length 90" 'bad:3: expected a whole number'
 
 # A time is refused if any one of its characters is missing, or is something that can't be there.
 for place in $(seq 16); do
