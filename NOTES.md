@@ -92,7 +92,11 @@
   what's `Not modeled`, so a period's file needs the shifts and call-outs on either side of it.
 - The chart has one row for each date, in real time. So when the clocks change, that row is longer or
   shorter, and the rest of it doesn't line up with the hours above.
-- If a roster file sets something twice, the later line wins.
+- If a roster file sets something twice, the later line wins. So ranges and the order of the thresholds are
+  judged at the end of the file, but a word that isn't a number of the right kind is refused on any line. For a
+  whole number, that includes one under 0.
+- A setting that's out of range is refused with the last line that sets it, its name and its range. Thresholds
+  that are out of order are refused with the order needed, and the last line that sets any of the three.
 - `Settings that differ`, under the table, has a row for each setting that isn't the same number in all
   the rosters. One that's left out has its default, and two different values are never printed alike.
   Settings are what `set` can change, so the zone and the period's dates aren't among them.

@@ -43,7 +43,7 @@ If the clocks show one twice, end it with `a` for the first or `b` for the secon
 | `zone NAME` | An IANA time zone. It comes before any time. |
 | `period START END` | What to report on. |
 | `KIND START END READY THERE BACK WIND_DOWN` | A `shift`, `call_out`, `duty` or `travel`, with the minutes spent getting ready, traveling each way and winding down. |
-| `set NAME VALUE` | One of the settings in [model.stet](model.stet). |
+| `set NAME VALUE` | One of the settings in [model.stet](model.stet). One that's out of range is refused, with its line, name and range. |
 
 Overtime, or a call-out that runs on from a shift, can have a line of its own with the usual journeys. The
 ones that fall inside that spell of work aren't a `Clash`, so long as the spell still begins with a journey
@@ -238,7 +238,8 @@ own. The C caller's quick returns, short gaps around calls, commitments that
 weren't modeled, longest rest, total lost to clashes, and each spell's start and length are compared with a
 plain count on drawn rosters.
 Drawn rosters also test that call-outs never change the quick returns, and that adjoining periods list
-each gap once. Each setting is tested to show when it differs. The two checks of the settings, the rest of
+each gap once. Each setting is tested to show when it differs, and to be accepted or refused by name at
+each end of its range. The two checks of the settings, the rest of
 a spell's line, the comparison's four rows on work and the figures printed with naps are tested on examples.
 
 Whether the model fits real sleep is a question for the expert.

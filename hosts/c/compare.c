@@ -103,7 +103,7 @@ static shiftsleep_Report simulate(const Roster *roster, shiftsleep_Heap *heap) {
   shiftsleep_Scenario scenario = {roster->start, roster->end, {roster->commitments, roster->count}};
   shiftsleep_ReportOrProblem result;
   if (shiftsleep_try_simulate(heap, &scenario, &roster->zone, &roster->settings, &result) != shiftsleep_RETURNED) {
-    fprintf(stderr, "%s: a value is out of range, or the period is too long (%s)\n", roster->path, shiftsleep_stopped());
+    fprintf(stderr, "%s: with its lead-in, the period is too long (%s)\n", roster->path, shiftsleep_stopped());
     exit(1);
   }
 
@@ -474,13 +474,13 @@ static void print_comparison(const Figures *figures, int count) {
   if (is_any_unknown) puts("? not known from the period and its lead-in");
 }
 
-#define NAME(field, kind) #field,
+#define NAME(field, kind, range) #field,
 static const char *const setting_names[] = {EACH_SETTING(NAME)};
 #undef NAME
 
 // Every whole number that the library accepts is exact as a double.
 static double setting_value(const shiftsleep_Settings *settings, size_t row) {
-#define VALUE(field, kind) settings->field,
+#define VALUE(field, kind, range) settings->field,
   const double values[] = {EACH_SETTING(VALUE)};
 #undef VALUE
   return values[row];

@@ -1,13 +1,33 @@
 #include "roster_file.h"
 #include <ctype.h>
 #include <errno.h>
+#include <float.h>
 #include <inttypes.h>
 #include <stdio.h>
 #include <stdlib.h>
 #include <string.h>
 
+typedef struct { double least, most; const char *text; } Range;
+
+// The library's ranges. It stops a call that's outside one, but can't say which line was at fault.
+static const Range level = {0, 1, "a number from 0 to 1"};
+static const Range hours = {DBL_TRUE_MIN, DBL_MAX, "a finite number over 0"};
+#define WHOLE(least, most) {least, most, "a whole number from " #least " to " #most}
+static const Range minutes = WHOLE(0, 5258439360);
+static const Range day_minutes = WHOLE(0, 1439);
+static const Range percent = WHOLE(0, 100);
+static const Range debt_days = WHOLE(1, 28);
+static const Range nap_minutes = WHOLE(0, 240);
+#undef WHOLE
+
+// The last line to set each setting, or 0 if none does.
+#define LINE(field, kind, range) long field;
+typedef struct { EACH_SETTING(LINE) } SettingLines;
+#undef LINE
+
 typedef struct {
   Roster roster;
+  SettingLines set_on;
   long line;
   size_t capacity;
   bool has_zone, has_period;
@@ -31,19 +51,42 @@ static const char *next_word(const Reader *reader) {
   return word;
 }
 
-static int64_t read_whole(const Reader *reader) {
+// Refuses the line unless a number was read from it. The range is only for the message.
+static void need_number(const Reader *reader, bool is_read, const char *name, Range range) {
+  if (is_read) return;
+
+  char message[128];
+  snprintf(message, sizeof message, "expected %s for %s", range.text, name);
+  refuse(reader->roster.path, reader->line, message);
+}
+
+static void need_in_range(const Reader *reader, long line, double value, const char *name, Range range) {
+  if (range.least <= value && value <= range.most) return;
+
+  char message[128];
+  snprintf(message, sizeof message, "%s is out of range: it has to be %s", name, range.text);
+  refuse(reader->roster.path, line, message);
+}
+
+static int64_t read_whole(const Reader *reader, const char *name, Range range) {
   char *rest;
   errno = 0;
   int64_t number = strtoll(next_word(reader), &rest, 10);
-  need(reader, !*rest && !errno && number >= 0, "expected a whole number, 0 or more");
+  need_number(reader, !*rest && !errno && number >= 0, name, range);
   return number;
 }
 
-static double read_real(const Reader *reader) {
+static double read_real(const Reader *reader, const char *name, Range range) {
   char *rest;
   double number = strtod(next_word(reader), &rest);
-  need(reader, !*rest, "expected a number");
+  need_number(reader, !*rest, name, range);
   return number;
+}
+
+static int64_t read_margin(const Reader *reader) {
+  int64_t margin = read_whole(reader, "a margin", minutes);
+  need_in_range(reader, reader->line, margin, "a margin", minutes);
+  return margin;
 }
 
 // Whether `word` has exactly this shape, in which a 0 stands for any digit.
@@ -96,10 +139,30 @@ static void read_period(Reader *reader) {
 
 static void read_setting(Reader *reader) {
   const char *name = next_word(reader);
-#define SETTING(field, kind) if (!strcmp(name, #field)) { reader->roster.settings.field = read_##kind(reader); return; }
+#define SETTING(field, kind, range)                                   \
+  if (!strcmp(name, #field)) {                                        \
+    reader->roster.settings.field = read_##kind(reader, name, range); \
+    reader->set_on.field = reader->line;                              \
+    return;                                                           \
+  }
   EACH_SETTING(SETTING)
 #undef SETTING
   need(reader, false, "unknown setting");
+}
+
+// This waits for the end of the file, since a later line may put a setting right.
+static void need_valid_settings(const Reader *reader) {
+  const shiftsleep_Settings *settings = &reader->roster.settings;
+  const SettingLines *set_on = &reader->set_on;
+#define CHECK(field, kind, range) need_in_range(reader, set_on->field, settings->field, #field, range);
+  EACH_SETTING(CHECK)
+#undef CHECK
+
+  if (settings->wake_at < settings->resume_at && settings->resume_at <= settings->fall_asleep_at) return;
+
+  long last = set_on->wake_at > set_on->resume_at ? set_on->wake_at : set_on->resume_at;
+  if (set_on->fall_asleep_at > last) last = set_on->fall_asleep_at;
+  refuse(reader->roster.path, last, "wake_at must be under resume_at, which may be at most fall_asleep_at");
 }
 
 static void read_commitment(Reader *reader, shiftsleep_Kind kind) {
@@ -114,10 +177,10 @@ static void read_commitment(Reader *reader, shiftsleep_Kind kind) {
   shiftsleep_Commitment commitment = {.kind = kind};
   commitment.start = read_time(reader);
   commitment.end = read_time(reader);
-  commitment.get_ready = read_whole(reader);
-  commitment.travel_before = read_whole(reader);
-  commitment.travel_after = read_whole(reader);
-  commitment.wind_down = read_whole(reader);
+  commitment.get_ready = read_margin(reader);
+  commitment.travel_before = read_margin(reader);
+  commitment.travel_after = read_margin(reader);
+  commitment.wind_down = read_margin(reader);
   roster->lines[roster->count] = reader->line;
   roster->commitments[roster->count++] = commitment;
 }
@@ -153,6 +216,7 @@ Roster read_roster(const char *path) {
 
   if (!feof(file)) refuse(path, 0, strerror(errno));
   if (!reader.has_period) refuse(path, 0, "there's no period");
+  need_valid_settings(&reader);
   free(line);
   fclose(file);
   return reader.roster;

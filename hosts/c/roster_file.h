@@ -2,31 +2,31 @@
 #pragma once
 #include "shiftsleep.h"
 
-// Every setting, and the kind of number that it is. Reading and comparing both go by this list, so
-// nothing can be set that a comparison would hide.
-#define EACH_SETTING(DO)         \
-  DO(lead_in, whole)             \
-  DO(starting_pressure, real)    \
-  DO(pressure_rise, real)        \
-  DO(pressure_fall, real)        \
-  DO(fall_asleep_at, real)       \
-  DO(wake_at, real)              \
-  DO(resume_at, real)            \
-  DO(resume_within, whole)       \
-  DO(grogginess, real)           \
-  DO(grogginess_fade, real)      \
-  DO(low_alertness_below, real)  \
-  DO(rhythm_strength, real)      \
-  DO(low_point, whole)           \
-  DO(usual_mid_sleep, whole)     \
-  DO(adaptation_percent, whole)  \
-  DO(sleep_memory, whole)        \
-  DO(max_delay_per_day, whole)   \
-  DO(max_advance_per_day, whole) \
-  DO(sleep_need, whole)          \
-  DO(debt_days, whole)           \
-  DO(debt_effect, real)          \
-  DO(nap_length, whole)
+// Every setting, with the kind of number that it is and its range. Reading and comparing both go by this
+// list, so nothing can be set that a comparison would hide.
+#define EACH_SETTING(DO)                      \
+  DO(lead_in, whole, minutes)                 \
+  DO(starting_pressure, real, level)          \
+  DO(pressure_rise, real, hours)              \
+  DO(pressure_fall, real, hours)              \
+  DO(fall_asleep_at, real, level)             \
+  DO(wake_at, real, level)                    \
+  DO(resume_at, real, level)                  \
+  DO(resume_within, whole, minutes)           \
+  DO(grogginess, real, level)                 \
+  DO(grogginess_fade, real, hours)            \
+  DO(low_alertness_below, real, level)        \
+  DO(rhythm_strength, real, level)            \
+  DO(low_point, whole, day_minutes)           \
+  DO(usual_mid_sleep, whole, day_minutes)     \
+  DO(adaptation_percent, whole, percent)      \
+  DO(sleep_memory, whole, minutes)            \
+  DO(max_delay_per_day, whole, day_minutes)   \
+  DO(max_advance_per_day, whole, day_minutes) \
+  DO(sleep_need, whole, day_minutes)          \
+  DO(debt_days, whole, debt_days)             \
+  DO(debt_effect, real, level)                \
+  DO(nap_length, whole, nap_minutes)
 
 typedef struct {
   const char *path;
