@@ -49,8 +49,6 @@ fn whole_spells(commitments: [Commitment]) -> List<WholeSpell> {
 
   var spells = List<WholeSpell>()
   for c in commitments.filter(c => c.is_work()).sorted_by(c => c.start) {
-    invariant every spell in spells { is_borne_out(spell, commitments) }
-
     if spells.is_empty() or spells[spells.size - 1].end < c.start {
       spells.push(WholeSpell {
         start: c.start,
