@@ -4,7 +4,8 @@
 - Should the body clock adapt in the days before the lead-in? For now it's held on local time there. So if
   `usual_mid_sleep` is out of step with the other settings, an idle worker's own sleep pulls it during the lead-in,
   and their routine moves for some days or weeks. That's taken not to be a steady routine, for rules 15 and 16.
-  `Check setting` warns of it only beyond 15 minutes.
+  `Check setting` warns of it only beyond 15 minutes. Under that, a worker who needs every minute of their usual
+  sleep can owe a few minutes while it moves. Even half a minute out sometimes leaves one or two.
 
 ## Rules that must always hold
 1. Every minute belongs to exactly one activity, including on nights when the clocks change.

@@ -138,7 +138,7 @@ Start from [examples/one_night.c](examples/one_night.c). out/shiftsleep.h descri
    loses what its heap holds, so give each report a heap of its own. Plain `shiftsleep_simulate` aborts instead.
 
 **Keep `usual_mid_sleep` in step with the other settings.** The library doesn't check it, and a stale one
-distorts a change: moving only `low_point` by two hours moves sleep by four. To find its value, run your
+distorts a change: moving only `low_point` by two hours moves sleep by four, half of it during the lead-in. To find its value, run your
 settings in UTC for two days from midnight, with no commitments, `adaptation_percent` 0 and a 28-day
 lead-in. Take the middle of the longest sleep that touches neither end, in minutes after midnight.
 `undisturbed_mid_sleep` in [compare.c](hosts/c/compare.c) does that, and the caller warns if the setting
@@ -231,7 +231,8 @@ nothing in the report; and that a call-out changes no sample before the phone ri
 
 Drawn settings, starts and lead-ins test that a worker with no commitments keeps a steady routine from the first
 minute, and has no debt if it meets `sleep_need`. For routines other than the default one, that's with
-`adaptation_percent` 0. Drawn runs of shifts test that more days off at the lead-in's start change nothing in the timeline.
+`adaptation_percent` 0. Drawn runs of shifts test that once the lead-in begins three weeks before them, a longer one
+changes nothing in the timeline.
 
 The date and the showing that `to_wall_time` gives, the defaults and the C programs have tests of their
 own. The C caller's quick returns, short gaps around calls, commitments that
