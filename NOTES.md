@@ -1,12 +1,5 @@
 # Notes
 
-## Open questions about the spec
-- Should the body clock adapt in the days before the lead-in? For now it's held on local time there. So if
-  `usual_mid_sleep` is out of step with the other settings, an idle worker's own sleep pulls it during the lead-in,
-  and their routine moves for some days or weeks. That's taken not to be a steady routine, for rules 15 and 16.
-  `Check setting` warns of it only beyond 15 minutes. Under that, a worker who needs every minute of their usual
-  sleep can owe a few minutes while it moves. Even half a minute out sometimes leaves one or two.
-
 ## Rules that must always hold
 1. Every minute belongs to exactly one activity, including on nights when the clocks change.
 2. The worker is never asleep during work, travel, a call-out or a fixed duty.
@@ -25,7 +18,8 @@
 13. With `nap_length` 0, or with no night shift, there's no nap, and every figure is as in a model without naps.
 14. A call-out is never foreseen: the worker takes no nap on account of one.
 15. Unless `lead_in` is 0, a worker with no commitments and a steady daily routine keeps to it from the first
-    minute, whatever hour that is.
+    minute, whatever hour that is. A routine that moves because `usual_mid_sleep` is out of step isn't a
+    steady one.
 16. If that routine meets `sleep_need`, they have no debt and get no warning of one.
 17. A spell never loses its only journey there, or home, without a clash being reported.
 
@@ -64,8 +58,9 @@
   those before it or after the scenario's end don't affect the model, and only the scenario is reported.
   The exception is a night shift after the end whose nap begins before it.
 - The routine that the worker comes to the lead-in with is where 365 days off leave them, if they begin awake
-  with no pressure at a local midnight. The clocks stay as they are at the lead-in's start, so a change just
-  before it isn't felt. One after it moves the routine, and can leave a debt for some days.
+  with no pressure at a local midnight. Their body clock stays on local time through those days. The clocks stay
+  as they are at the lead-in's start, so a change just before it isn't felt. One after it moves the routine, and
+  can leave a debt for some days.
 - A sleep that's under way as the lead-in begins goes on, or is cut short, like any other. All of its length
   pulls the body clock, but only its minutes in the run count in any figure.
 - As a minute begins, the debt is `debt_days` times `sleep_need`, less the sleep in that many days of 24
