@@ -1,12 +1,6 @@
 #!/bin/sh
-# Runs the caller on about the largest roster that it takes. It runs in the package's folder.
-set -eu
-
-. hosts/c/build.sh
-. hosts/c/expect.sh
-
-compare=$work/compare
-compile hosts/c/compare.c hosts/c/roster_file.c -o "$compare"
+# Runs the caller on about the largest roster that it takes.
+. test/support/caller.sh
 
 # Eighty years of nights and calls, which is about all that its memory limit allows. There are 22,080
 # of each, and none is on a night when the clocks change.
@@ -21,7 +15,8 @@ awk 'BEGIN {
 
 for nap_length in 0 240; do
   echo "set nap_length $nap_length" >> "$work/long"
-  "$compare" "$work/long" > "$work/all"
+  compare "$work/long"
+  mv "$work/out" "$work/all"
   sed -n '/^Roster  /,$p' "$work/all" > "$work/out"
   printed "^Work and call-outs +$((22080 * 485 / 60))h00$"
   printed "^Travel +$((22080 * 90 / 60))h00$"

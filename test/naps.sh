@@ -1,12 +1,6 @@
 #!/bin/sh
-# Tests what the caller prints when the worker naps. It runs in the package's folder.
-set -eu
-
-. hosts/c/build.sh
-. hosts/c/expect.sh
-
-compare=$work/compare
-compile hosts/c/compare.c hosts/c/roster_file.c -o "$compare"
+# Tests what the caller prints when the worker naps.
+. test/support/caller.sh
 
 # Runs the lines in $1 with naps of 90 minutes, from 1 February until $2 or for two days.
 napping() { run "zone Europe/London\nperiod 2027-02-01T00:00 2027-${2:-02-03T00:00}\nset nap_length 90\n$1"; }
@@ -31,7 +25,7 @@ napping "$night\nset nap_length 0"
 spells '2027-02-01 22:00 8h00 8h09 16h18 0h00 0.09 23h35'
 printed '^Sleep +12h17$'
 printed '^  at work +5h58$'
-"$compare" "$work/with_nap" "$work/roster" > "$work/out"
+compare "$work/with_nap" "$work/roster"
 differing 'nap_length 90 0'
 
 # The longest nap is accepted.
@@ -72,7 +66,7 @@ not_modeled 4-8
 
 # Each example has one nap, on 30 October.
 for name in agreed disputed; do { cat "examples/$name.roster"; echo 'set nap_length 90'; } > "$work/$name"; done
-"$compare" "$work/agreed" "$work/disputed" > "$work/out"
+compare "$work/agreed" "$work/disputed"
 [ "$(grep -cE '^2027-10-30 [z.]{57}\.z{3}\+{2}t{3}W{6}$' "$work/out")" = 2 ]
 printed '^Sleep +71h08 +69h22$'
 printed '^  at work +3h52 +4h17$'

@@ -1,10 +1,6 @@
 #!/bin/sh
-# Tests the caller at both ends of every range that the library has. It runs in the package's folder.
-set -eu
-
-. hosts/c/build.sh
-
-compile hosts/c/compare.c hosts/c/roster_file.c -o "$work/compare"
+# Tests the caller at both ends of every range that the library has.
+. test/support/caller.sh
 cd "$work"
 
 # Expects a roster with the lines in $1, from its line 3, to be refused with exactly the message in $2, or without

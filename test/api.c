@@ -1,7 +1,7 @@
 // Tests what crosses between C and the library: records, failures, bad arguments and memory.
 #include <math.h>
 #include <string.h>
-#include "expect.h"
+#include "support/expect.h"
 #include "shiftsleep.h"
 
 static shiftsleep_TimeZone london;

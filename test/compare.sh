@@ -1,32 +1,17 @@
 #!/bin/sh
-# Tests the program whose full path is $1, from the package's folder.
-set -eu
-
-compare=$1
-work=$(mktemp -d)
-trap 'rm -rf "$work"' EXIT
-. hosts/c/expect.sh
-
-"$compare" examples/agreed.roster examples/disputed.roster > "$work/out"
-diff -u examples/comparison.txt "$work/out"
-
-# With debt_effect 0, the examples still have every line that they had before there was any debt, in order.
-mkdir "$work/examples"
-for file in examples/*.roster; do { cat "$file"; echo 'set debt_effect 0'; } > "$work/$file"; done
-(cd "$work"; "$compare" examples/agreed.roster examples/disputed.roster) > "$work/out"
-if diff hosts/c/without_debt.txt "$work/out" | grep '^<'; then exit 1; fi
+# Tests the caller.
+. test/support/caller.sh
 
 # Expects a roster of the lines in $1 to be refused, with a message that has $2 in it.
 refused() {
   printf "$1\n" > "$work/bad"
   status=0
-  "$compare" "$work/bad" > "$work/out" 2> "$work/error" || status=$?
+  "$work/compare" "$work/bad" > "$work/out" 2> "$work/error" || status=$?
   [ $status = 1 ] && [ ! -s "$work/out" ] && grep -qF "$2" "$work/error" && return
   echo "expected \"$2\", but got status $status and: $(cat "$work/error")"
   exit 1
 }
 
-zone='zone Europe/London\n'
 head="${zone}period 2027-10-30T00:00 2027-11-01T00:00\n"
 refused '' "there's no period"
 refused 'zone Atlantis' 'bad:1: unknown time zone'
@@ -75,13 +60,13 @@ done
 
 # A call-out can span the change of clocks, and a setting reaches the model.
 printf "${head}call_out 2027-10-31T01:50a 2027-10-31T01:10b 0 0 0 0\nset low_alertness_below 1\n" > "$work/call"
-"$compare" "$work/call" > "$work/out"
+compare "$work/call"
 printed '^Work and call-outs +0h20$'
 printed '^  at work +0h20$'
 
-if "$compare" examples/agreed.roster "$work/call" > "$work/out" 2>&1; then exit 1; fi
+if "$work/compare" examples/agreed.roster "$work/call" > "$work/out" 2>&1; then exit 1; fi
 printed "can't be compared"
-if "$compare" "$work/call" examples/agreed.roster > "$work/out" 2>&1; then exit 1; fi
+if "$work/compare" "$work/call" examples/agreed.roster > "$work/out" 2>&1; then exit 1; fi
 printed "can't be compared"
 
 # A day of 23 hours has 69 cells, and one that's only partly in the period keeps its place.
@@ -125,9 +110,6 @@ gaps() {
 quick_returns() { gaps 'Returns in under 11 hours' 'Quick return' "$@"; }
 cut_by_calls() { gaps 'Short gaps around calls' 'Cut by a call' "$@"; }
 
-# Prints a line for a commitment of kind $1, from $2 to $3 in 2027.
-line() { echo "$1 2027-$2 2027-$3 0 0 0 0"; }
-
 # Runs a roster with a shift that ends at $1, and a shift or another kind ($3) that starts at $2.
 off_between() {
   run "${zone}period 2027-${1%T*}T00:00 2027-${2%T*}T23:00
@@ -169,7 +151,6 @@ run "${zone}period 2027-06-07T00:00 2027-06-14T00:00\n$late_then_early";  quick_
 printed 'between shifts, with 0h45 of travel and 4h35 of sleep since the period began$'
 
 # A phone call between a late shift and an early one leaves it one quick return.
-february="${zone}period 2027-02-01T00:00 2027-02-03T00:00\n"
 run "${february}shift 2027-02-01T14:00 2027-02-01T22:00 40 45 45 60
   shift    2027-02-02T06:00 2027-02-02T14:00 40 45 45 60
   call_out 2027-02-02T02:00 2027-02-02T02:10 0 0 0 20"
@@ -239,17 +220,6 @@ run "$duties"
 printed '^Duties +1h15$'
 run "$duties\n$(line shift 10-30T06:00 10-30T14:00)"
 printed '^Lost to clashes +1h15$'
-
-# Compares copies of the agreed example, one for each argument, with that argument's lines added.
-agreed_with() {
-  rm -f "$work"/copy*
-  copies=0
-  for added; do
-    copies=$((copies + 1))
-    { cat examples/agreed.roster; printf "$added\n"; } > "$work/copy$copies"
-  done
-  "$compare" "$work"/copy* > "$work/out"
-}
 
 # Settings are compared as numbers, and one that's left out has its default.
 agreed_with '' 'set low_alertness_below 0.4\nset wake_at 0.170';  differing 'low_alertness_below 0.3 0.4'
@@ -516,7 +486,7 @@ spells '2027-01-01 00:01 17543h59+ 0h00 0h00 671h32 -671.66 ?'
 # Draws a roster from seed $1, with the kinds in $2, and what a plain count expects of it.
 draw() {
   drawn="seed $1 of $2"
-  awk -v seed="$1" -v mix="$2" -v roster="$work/roster" -f hosts/c/plain_figures.awk > "$work/expected"
+  awk -v seed="$1" -v mix="$2" -v roster="$work/roster" -f test/support/plain_figures.awk > "$work/expected"
 }
 
 # Expects what was found for the drawn roster to be what was expected.
@@ -527,7 +497,7 @@ mostly_shifts='shift shift shift call_out'
 for mix in 'duty travel shift call_out' "$mostly_shifts"; do
   for seed in $(seq 300); do
     draw "$seed" "$mix"
-    "$compare" "$work/roster" > "$work/out"
+    compare "$work/roster"
     grep -E '^(Not modeled|Quick return|Cut by|Longest continuous|Returns|Short gaps|Lost|2027-06-.. ..:)' "$work/out" |
       tr -s ' ' | sed -E 's/ and [0-9h]* of sleep.*//; s/^(2027[^ ]* [^ ]* [^ ]*) .*/\1/' > "$work/found"
     agrees
@@ -537,7 +507,7 @@ done
 # Edits the drawn roster by the sed script $1, and prints the start and length of the findings that match $2.
 findings_after() {
   sed "$1" "$work/roster" > "$work/edited"
-  "$compare" "$work/edited" > "$work/out"
+  compare "$work/edited"
   sed -En "s/,.*//; /^($2)/p" "$work/out"
 }
 

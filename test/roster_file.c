@@ -1,5 +1,5 @@
 // Tests that each word of a roster file reaches its own field. Its argument is a file to write.
-#include "expect.h"
+#include "support/expect.h"
 #include "roster_file.h"
 
 static const char *path;
