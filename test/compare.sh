@@ -2,72 +2,13 @@
 # Tests the caller.
 . test/support/caller.sh
 
-# Expects a roster of the lines in $1 to be refused, with a message that has $2 in it.
-refused() {
-  printf "$1\n" > "$work/bad"
-  status=0
-  "$work/compare" "$work/bad" > "$work/out" 2> "$work/error" || status=$?
-  [ $status = 1 ] && [ ! -s "$work/out" ] && grep -qF "$2" "$work/error" && return
-  echo "expected \"$2\", but got status $status and: $(cat "$work/error")"
-  exit 1
-}
-
 head="${zone}period 2027-10-30T00:00 2027-11-01T00:00\n"
-refused '' "there's no period"
-refused 'zone Atlantis' 'bad:1: unknown time zone'
-refused 'zone \377' 'bad:1: unknown time zone'
-refused 'period 2027-10-30T00:00 2027-11-01T00:00' 'bad:1: the zone has to come before'
-refused "${zone}period 2027-10-30T00:00 2027-10-30T00:00" 'the period has to end after'
-refused "${zone}period 2027-10-30T00:00 9027-10-30T00:00" 'too long (Memory)'
-refused "${head}zone UTC" "bad:3: there's already a zone"
-refused "${head}period 2027-10-30T00:00 2027-11-02T00:00" "bad:3: there's already a period"
-refused "${head}holiday" 'bad:3: expected zone, period'
-refused "${head}\000shift" "bad:3: this isn't plain text"
-refused "${head}shift 2027-10-30T09:00 2027-10-30T17:00 0 0 0" 'bad:3: the line is too short'
-refused "${head}shift 2027-10-30T09:00 2027-10-30T17:00 0 0 0 0 0" 'bad:3: the line is too long'
-refused "${head}shift 2027-10-30T09:00 2027-10-30T17:00 0 -5 0 0" 'bad:3: expected a whole number'
-refused "${head}shift 2027-10-30T09:00 2027-10-30T17:00Z 0 0 0 0" 'bad:3: expected a time'
-refused "${head}shift 2027-10-30T-0:30 2027-10-30T17:00 0 0 0 0" 'bad:3: expected a time'
-refused "${head}shift 2027-02-30T09:00 2027-10-30T17:00 0 0 0 0" "bad:3: there's no such date"
-refused "${head}shift 2027-03-28T01:30 2027-03-28T09:00 0 0 0 0" 'bad:3: the clocks skipped'
-refused "${head}call_out 2027-10-31T01:30 2027-10-31T03:00 0 0 0 0" 'bad:3: the clocks showed that time twice'
-refused "${head}\ncall_out 2027-10-31T01:10b 2027-10-31T01:50a 0 0 0 0" 'bad:4: it has to end after'
-refused "${head}set coffee 2" 'bad:3: unknown setting'
-refused "${head}set wake_at low" 'bad:3: expected a number'
-refused "${head}set wake_at 1.5" 'bad:3: wake_at is out of range: it has to be a number from 0 to 1'
-refused "${head}set wake_at 0.5" 'bad:3: wake_at must be under resume_at, which may be at most fall_asleep_at'
-refused "${head}set wake_at 0.9" 'bad:3: wake_at must be under resume_at'
-refused "${head}set sleep_need 1440" 'out of range'
-refused "${head}set debt_days 0" 'out of range'
-refused "${head}set debt_days 29" 'out of range'
-refused "${head}set debt_effect 1.01" 'out of range'
-refused "${head}set debt_effect -0.01" 'out of range'
-refused "${head}set nap_length 241" 'bad:3: nap_length is out of range: it has to be a whole number from 0 to 240'
-refused "${head}set nap_length -1" 'bad:3: expected a whole number from 0 to 240 for nap_length'
-
-# A later line can put a setting right, unless the earlier one couldn't be read.
-run "${head}set nap_length 241\nset nap_length 90"
-run "${head}set wake_at 0.5\nset resume_at 0.6"
-refused "${head}set nap_length -1\nset nap_length 90" 'bad:3: expected a whole number'
-
-# A time is refused if any one of its characters is missing, or is something that can't be there.
-for place in $(seq 16); do
-  for wrong in '' + - . : T x a; do
-    time=$(echo 2027-10-30T10:30 | sed "s/./$wrong/$place")
-    [ "$time" = 2027-10-30T10:30 ] || refused "${head}shift $time 2027-10-30T17:00 0 0 0 0" 'bad:3: expected a time'
-  done
-done
 
 # A call-out can span the change of clocks, and a setting reaches the model.
 printf "${head}call_out 2027-10-31T01:50a 2027-10-31T01:10b 0 0 0 0\nset low_alertness_below 1\n" > "$work/call"
 compare "$work/call"
 printed '^Work and call-outs +0h20$'
 printed '^  at work +0h20$'
-
-if "$work/compare" examples/agreed.roster "$work/call" > "$work/out" 2>&1; then exit 1; fi
-printed "can't be compared"
-if "$work/compare" "$work/call" examples/agreed.roster > "$work/out" 2>&1; then exit 1; fi
-printed "can't be compared"
 
 # A day of 23 hours has 69 cells, and one that's only partly in the period keeps its place.
 run "${zone}period 2027-03-27T12:00 2027-03-29T00:20"

@@ -33,6 +33,15 @@ run() {
   compare "$work/roster"
 }
 
+# Expects a roster of the lines in $1 to be refused with exactly the message in $3, and nothing else to be printed.
+# The message is about line $2, or about the whole file if that's empty.
+refused() {
+  printf "$1\n" > "$work/roster"
+  try_compare "$work/roster"
+  ended_with 1 "$work/roster${2:+:$2}: $3"
+  diff -u /dev/null "$work/out"
+}
+
 # Compares copies of the agreed example, one for each argument, with that argument's lines added.
 agreed_with() {
   rm -f "$work"/copy*
