@@ -2,166 +2,6 @@
 # Tests the caller.
 . test/support/caller.sh
 
-head="${zone}period 2027-10-30T00:00 2027-11-01T00:00\n"
-
-# A call-out can span the change of clocks, and a setting reaches the model.
-printf "${head}call_out 2027-10-31T01:50a 2027-10-31T01:10b 0 0 0 0\nset low_alertness_below 1\n" > "$work/call"
-compare "$work/call"
-printed '^Work and call-outs +0h20$'
-printed '^  at work +0h20$'
-
-# A day of 23 hours has 69 cells, and one that's only partly in the period keeps its place.
-run "${zone}period 2027-03-27T12:00 2027-03-29T00:20"
-printed '^2027-03-27 {37}[.z]{36}$'
-printed '^2027-03-28 [.z]{69}$'
-printed '^2027-03-29 [.z]$'
-
-# These clocks went back from 00:01 to 23:01. The extra hour belongs to the day that had begun.
-run "zone America/St_Johns\nperiod 2010-11-06T00:00 2010-11-08T00:00"
-printed '^2010-11-06 [.z]{72}$'
-printed '^2010-11-07 [.z]{75}$'
-
-# However the clocks change, a year has one row for each date, in order, and three letters an hour.
-while read -r place year dates hours; do
-  whole_year="$year-01-01T00:00 $((year + 1))-01-01T00:00"
-  run "zone $place\nperiod $whole_year\nshift $whole_year 0 0 0 0"
-  sed '/^z asleep/q' "$work/out" | grep "^$year-" > "$work/rows"
-  cut -c 1-10 "$work/rows" | sort -cu
-  found="$(($(wc -l < "$work/rows"))) $(($(tr -cd W < "$work/rows" | wc -c)))"
-  [ "$found" = "$dates $((hours * 3))" ] || { echo "$place has these rows and letters: $found"; exit 1; }
-done <<END
-Antarctica/Casey  2010 365 8763
-America/Goose_Bay 1988 366 8784
-America/St_Johns  2010 365 8760
-America/Santiago  2024 366 8784
-America/Havana    2024 366 8784
-Antarctica/Troll  2024 366 8784
-Pacific/Apia      2011 364 8736
-Pacific/Kwajalein 1969 365 8783
-END
-
-# Expects row $1 of the last output to count, and heading $2 to list, exactly the gaps that follow, each as its
-# start and length.
-gaps() {
-  printed "^$1 +$(($# - 2))$"
-  sed -En "s/^$2 +(.*) (between shifts|off),.*/\1/p" "$work/out" > "$work/listed"
-  shift 2
-  for expected; do echo "$expected"; done | diff -u - "$work/listed"
-}
-quick_returns() { gaps 'Returns in under 11 hours' 'Quick return' "$@"; }
-cut_by_calls() { gaps 'Short gaps around calls' 'Cut by a call' "$@"; }
-
-# Runs a roster with a shift that ends at $1, and a shift or another kind ($3) that starts at $2.
-off_between() {
-  run "${zone}period 2027-${1%T*}T00:00 2027-${2%T*}T23:00
-    $(line shift "${1%T*}T00:00" "$1")
-    $(line "${3:-shift}" "$2" "${2%T*}T23:00")"
-}
-
-# A return is quick up to a minute short of 11 real hours, whatever the clocks say.
-off_between 06-01T22:00 06-02T08:59;  quick_returns '2027-06-01 22:00  10h59'
-off_between 06-01T22:00 06-02T09:00;  quick_returns
-off_between 03-27T22:00 03-28T09:59;  quick_returns '2027-03-27 22:00  10h59'
-off_between 03-27T22:00 03-28T10:00;  quick_returns
-off_between 10-30T22:00 10-31T07:59;  quick_returns '2027-10-30 22:00  10h59'
-off_between 10-30T22:00 10-31T08:00;  quick_returns
-off_between 06-01T22:00 06-01T22:01 call_out;  quick_returns;  cut_by_calls '2027-06-01 22:00  0h01'
-off_between 06-01T22:00 06-02T08:59 call_out;  quick_returns;  cut_by_calls '2027-06-01 22:00  10h59'
-off_between 06-01T22:00 06-02T09:00 call_out;  quick_returns;  cut_by_calls
-
-# Runs a day with a shift in its middle, and commitments of kind $1 that end at $2 and start at $3.
-day_between() {
-  run "${zone}period 2027-06-02T00:00 2027-06-03T00:00
-    $(line "$1" 06-01T16:00 "$2")
-    $(line shift 06-02T08:00 06-02T15:00)
-    $(line "$1" "$3" 06-03T08:00)"
-}
-
-# A gap counts if all of it is in the period, even if the work on one side isn't.
-day_between shift 06-02T00:00 06-03T00:00;     cut_by_calls;   quick_returns '2027-06-02 00:00  8h00' '2027-06-02 15:00  9h00'
-day_between call_out 06-02T00:00 06-03T00:00;  quick_returns;  cut_by_calls '2027-06-02 00:00  8h00' '2027-06-02 15:00  9h00'
-day_between duty 06-02T00:00 06-03T00:00;      quick_returns;  cut_by_calls
-
-# One that crosses from one period to the next counts in the later one, at its full length.
-day_between shift 06-01T23:59 06-03T00:01;  quick_returns '2027-06-01 23:59  8h01'
-day_between call_out 06-01T23:59 06-03T00:01;  cut_by_calls '2027-06-01 23:59  8h01'
-late_then_early='shift 2027-06-06T14:00 2027-06-06T22:00 40 45 45 60
-  shift 2027-06-07T06:00 2027-06-07T14:00 40 45 45 60'
-run "${zone}period 2027-05-31T00:00 2027-06-07T00:00\n$late_then_early";  quick_returns
-run "${zone}period 2027-06-07T00:00 2027-06-14T00:00\n$late_then_early";  quick_returns '2027-06-06 22:00  8h00'
-printed 'between shifts, with 0h45 of travel and 4h35 of sleep since the period began$'
-
-# A phone call between a late shift and an early one leaves it one quick return.
-run "${february}shift 2027-02-01T14:00 2027-02-01T22:00 40 45 45 60
-  shift    2027-02-02T06:00 2027-02-02T14:00 40 45 45 60
-  call_out 2027-02-02T02:00 2027-02-02T02:10 0 0 0 20"
-quick_returns '2027-02-01 22:00  8h00'
-cut_by_calls '2027-02-01 22:00  4h00' '2027-02-02 02:10  3h50'
-printed '^Quick return   2027-02-01 22:00  8h00 between shifts, with 1h30 of travel and 4h20 of sleep$'
-printed '^Cut by a call  2027-02-01 22:00  4h00 off, with 0h45 of travel and 2h15 of sleep$'
-printed '^Cut by a call  2027-02-02 02:10  3h50 off, with 0h45 of travel and 2h05 of sleep$'
-
-# A week of split shifts has none.
-split_shift() { line shift "$1T07:00" "$1T11:00"; line shift "$1T15:00" "$1T20:00"; }
-run "${zone}period 2027-02-01T00:00 2027-02-08T00:00\n$(for day in 1 2 3 4 5; do split_shift 02-0$day; done)"
-quick_returns
-
-# Runs 1 and 2 February with a shift from $1 to $2, another from $3 to $4, and any more lines in $5.
-two_shifts() { run "$february$(line shift "$1" "$2")\n$(line shift "$3" "$4")\n${5:-}"; }
-
-# A split shift spans up to 13 hours.
-two_shifts 02-01T07:00 02-01T11:00 02-01T15:00 02-01T20:00;  cut_by_calls;  quick_returns
-two_shifts 02-01T07:00 02-01T11:00 02-01T15:00 02-01T20:01;  cut_by_calls;  quick_returns '2027-02-01 11:00  4h00'
-two_shifts 02-01T06:00 02-01T14:00 02-01T22:00 02-02T06:00;  cut_by_calls;  quick_returns '2027-02-01 14:00  8h00'
-
-# A shift that touches one of its parts makes that part longer, and a call-out doesn't.
-two_shifts 02-01T07:00 02-01T11:00 02-01T15:00 02-01T20:00 "$(line shift 02-01T20:00 02-01T20:01)"
-quick_returns '2027-02-01 11:00  4h00'
-two_shifts 02-01T07:00 02-01T11:00 02-01T15:00 02-01T20:00 "$(line call_out 02-01T20:00 02-01T20:01)"
-quick_returns
-
-# A call-out may end with a shift, run on past it, or fill the whole gap.
-call_until() { two_shifts 02-01T14:00 02-01T22:00 02-02T06:00 02-02T14:00 "$(line call_out 02-01T21:00 "$1")"; }
-call_until 02-01T22:00;  quick_returns '2027-02-01 22:00  8h00';  cut_by_calls
-call_until 02-01T22:01;  quick_returns '2027-02-01 22:00  8h00';  cut_by_calls '2027-02-01 22:01  7h59'
-call_until 02-02T06:00;  quick_returns '2027-02-01 22:00  8h00';  cut_by_calls
-
-# A time that the clocks show twice is printed with the letter that it was given.
-off_between 10-31T01:30a 10-31T03:00;  quick_returns '2027-10-31 01:30a 2h30'
-off_between 10-31T01:30b 10-31T03:00;  quick_returns '2027-10-31 01:30b 1h30'
-
-# A journey and a duty are drawn and counted as themselves, by the local clocks, and neither ends time off.
-run "zone America/St_Johns\nperiod 2027-06-01T00:00 2027-06-02T00:00
-  $(line shift 06-01T00:00 06-01T09:00)
-  $(line travel 06-01T09:00 06-01T10:00)
-  $(line duty 06-01T10:00 06-01T12:00)
-  $(line shift 06-01T12:00 06-02T00:00)"
-printed '^2027-06-01 W{27}t{3}D{6}W{36}$'
-printed '^Travel +1h00$'
-printed '^Duties +2h00$'
-quick_returns '2027-06-01 09:00  3h00'
-
-# Clashes add up, and low alertness is split by activity. With this setting, all of this day has it.
-run "${zone}period 2027-06-01T09:00 2027-06-01T21:00\nset low_alertness_below 1\nset rhythm_strength 0
-  $(line shift 06-01T09:00 06-01T15:00)
-  $(line call_out 06-01T14:50 06-01T15:30)
-  $(line travel 06-01T15:30 06-01T17:00)
-  $(line duty 06-01T16:35 06-01T21:00)"
-printed '^Clash +2027-06-01 09:00  line 5 loses 0h10, and 0h00 of its travel$'
-printed '^Clash +2027-06-01 16:35  line 8 loses 0h25, and 0h00 of its travel$'
-printed '^Lost to clashes +0h35$'
-printed '^Low alertness +2027-06-01 09:00  12h00, with 6h30 at work and 1h30 traveling$'
-printed '^Low alertness +12h00$'
-printed '^  at work +6h30$'
-printed '^  while traveling +1h30$'
-
-# Overlapping duties count once, whether they're kept or lost.
-duties="${head}$(line duty 10-30T08:00 10-30T09:00)\n$(line duty 10-30T08:15 10-30T09:15)"
-run "$duties"
-printed '^Duties +1h15$'
-run "$duties\n$(line shift 10-30T06:00 10-30T14:00)"
-printed '^Lost to clashes +1h15$'
-
 # Settings are compared as numbers, and one that's left out has its default.
 agreed_with '' 'set low_alertness_below 0.4\nset wake_at 0.170';  differing 'low_alertness_below 0.3 0.4'
 agreed_with '' 'set low_point 0240\nset wake_at 17e-2';           differing
@@ -189,27 +29,6 @@ while read -r name default; do
   agreed_with '' "set $name $changed";  differing "$name $default $changed"
 done < "$work/defaults"
 
-# Expects the last output to give these longest rests, and the note straight under the table only if one has a +.
-longest_rest() {
-  { echo "Longest continuous rest $*"; case $* in *+*) echo '+ cut by the period, so it may be longer' ;; esac; } > "$work/wanted"
-  sed -n '/^Longest continuous/p; /^Longest awake/{ n; /./p; }' "$work/out" | tr -s ' ' | diff -u "$work/wanted" -
-}
-
-# Runs 1 and 2 February with a duty from $1 to $2, and another from $3 to $4.
-two_duties() { run "$february$(line duty "$1" "$2")\n$(line duty "$3" "$4")"; }
-
-# Of rests that tie for longest, either may be the one that's cut. A shorter one doesn't matter.
-two_duties 02-01T03:00 02-01T04:00 02-02T00:00 02-02T04:00;  longest_rest 20h00+
-two_duties 02-01T03:00 02-01T04:00 02-02T00:00 02-02T04:01;  longest_rest 20h00
-two_duties 02-01T20:00 02-02T00:00 02-02T20:00 02-02T21:00;  longest_rest 20h00+
-two_duties 02-01T19:59 02-02T00:00 02-02T20:00 02-02T21:00;  longest_rest 20h00
-two_duties 02-01T00:00 02-02T00:00 02-02T00:00 02-03T00:00;  longest_rest 0h00
-run "$february";  longest_rest 48h00+
-
-# One roster with a + is enough for the note, which comes before the settings.
-last_day=$(line duty 11-02T23:00 11-03T00:00)
-agreed_with "$last_day" 'set grogginess 0' "$last_day";  longest_rest 63h15 64h15+ 63h15
-
 # One minute of getting ready or winding down is enough to be modeled.
 run "${february}set lead_in 0
   shift 2027-01-31T16:00 2027-02-01T00:00 0 0 0 0
@@ -218,7 +37,8 @@ run "${february}set lead_in 0
   duty  2028-02-02T08:00 2028-02-02T09:00 0 0 0 0
   duty  2027-02-03T00:00 2027-02-03T01:00 1 0 0 0"
 not_modeled '4, 6-7'
-longest_rest 47h58
+printed '^Longest continuous rest +47h58$'
+notes
 
 # The lead-in counts, as do journeys. By default it begins on 4 January.
 run "${february}travel 2027-01-03T22:00 2027-01-03T23:00 0 0 30 30";    not_modeled 3
@@ -309,14 +129,6 @@ work_rows() {
     "Longest awake by home $4" | diff -u - "$work/listed"
 }
 
-# Expects exactly these notes straight under the last output's table.
-cut_note='+ cut by the period, so it may be longer'
-unknown_note='? not known from the period and its lead-in'
-notes() {
-  sed '1,/^Longest awake/d; /^$/,$d' "$work/out" > "$work/listed"
-  for note; do echo "$note"; done | diff -u - "$work/listed"
-}
-
 # A late shift, a call in the night and an early shift.
 run "${february}shift 2027-02-01T14:00 2027-02-01T22:00 40 45 45 60
   shift    2027-02-02T06:00 2027-02-02T14:00 40 45 45 60
@@ -388,6 +200,7 @@ for kind in shift call_out; do
 done
 
 # One roster is enough for each note, and it's printed once.
+last_day=$(line duty 11-02T23:00 11-03T00:00)
 last_night=$(line shift 11-02T22:00 11-03T06:00)
 agreed_with "$last_day" "$last_night" "$last_night" "$last_day";  notes "$cut_note" "$unknown_note"
 

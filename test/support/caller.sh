@@ -76,3 +76,11 @@ spells() {
   tr -s ' ' < "$work/listed" | diff -u "$work/wanted" -
   awk 'NR == 1 { width = length($0) } length($0) != width { print "out of line: " $0; exit 1 }' "$work/listed"
 }
+
+# Expects exactly these notes straight under the last output's table.
+cut_note='+ cut by the period, so it may be longer'
+unknown_note='? not known from the period and its lead-in'
+notes() {
+  sed '1,/^Longest awake/d; /^$/,$d' "$work/out" > "$work/listed"
+  for note; do echo "$note"; done | diff -u - "$work/listed"
+}
