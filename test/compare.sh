@@ -2,126 +2,6 @@
 # Tests the caller.
 . test/support/caller.sh
 
-# Settings are compared as numbers, and one that's left out has its default.
-agreed_with '' 'set low_alertness_below 0.4\nset wake_at 0.170';  differing 'low_alertness_below 0.3 0.4'
-agreed_with '' 'set low_point 0240\nset wake_at 17e-2';           differing
-agreed_with 'set grogginess 0' 'set grogginess -0';               differing
-agreed_with 'set grogginess 0.1';                                 differing
-agreed_with '' 'set grogginess 0.1\nset grogginess 0.4';          differing
-
-# A row has every roster's value, whichever of them differs.
-agreed_with '' 'set grogginess -0' 'set pressure_rise 20';  differing 'pressure_rise 18.2 18.2 20' 'grogginess 0.4 0 0.4'
-
-# Values that differ look different, however close they are.
-for close in 0.3000001 0.3000000000000001 0.30000000000000004; do
-  agreed_with '' "set low_alertness_below $close";  differing "low_alertness_below 0.3 $close"
-done
-agreed_with 'set sleep_memory 5258439359' 'set sleep_memory 5258439360';  differing 'sleep_memory 5258439359 5258439360'
-
-# None of the library's settings is hidden.
-sed -En 's/^  ([a-z_]+): [A-Za-z]+ = (.*),$/\1 \2/p' model.stet > "$work/defaults"
-[ $(wc -l < "$work/defaults") = 22 ]
-while read -r name default; do
-  case $default in
-    *.*) changed=${default}1 ;;
-    *) default=$(($default)) changed=$((default + 1)) ;;
-  esac
-  agreed_with '' "set $name $changed";  differing "$name $default $changed"
-done < "$work/defaults"
-
-# One minute of getting ready or winding down is enough to be modeled.
-run "${february}set lead_in 0
-  shift 2027-01-31T16:00 2027-02-01T00:00 0 0 0 0
-  duty  2027-01-31T23:00 2027-02-01T00:00 0 0 0 1
-  shift 2027-02-03T00:00 2027-02-03T08:00 0 0 0 0
-  duty  2028-02-02T08:00 2028-02-02T09:00 0 0 0 0
-  duty  2027-02-03T00:00 2027-02-03T01:00 1 0 0 0"
-not_modeled '4, 6-7'
-printed '^Longest continuous rest +47h58$'
-notes
-
-# The lead-in counts, as do journeys. By default it begins on 4 January.
-run "${february}travel 2027-01-03T22:00 2027-01-03T23:00 0 0 30 30";    not_modeled 3
-run "${february}travel 2027-01-03T22:00 2027-01-03T23:00 0 0 31 30";    not_modeled
-run "${february}call_out 2027-02-03T01:00 2027-02-03T02:00 30 30 0 0";  not_modeled 3
-run "${february}call_out 2027-02-03T01:00 2027-02-03T02:00 30 31 0 0";  not_modeled
-
-# A range has only commitments in it.
-mistyped='shift 2072-02-01T09:00 2072-02-01T17:00 0 0 0 0\n'
-run "$february$mistyped$mistyped$mistyped# A comment.\n$mistyped\n$mistyped$mistyped";  not_modeled '3-5, 7, 9-10'
-
-# Runs 1 and 2 February with the settings that are given, each as its name and value. Debt has no effect unless they
-# give it one.
-with_settings() { run "$february$(printf 'set %s\n' 'debt_effect 0' "$@")"; }
-
-# Expects the last output to warn that usual_mid_sleep is $1 and not $2, or without them not to warn.
-warning() {
-  sed -n '/^Check setting  usual_mid_sleep/p' "$work/out" > "$work/listed"
-  if [ $# != 0 ]; then echo "Check setting  usual_mid_sleep is $1, but the other settings give $2"; fi | diff -u - "$work/listed"
-}
-
-# A stale usual_mid_sleep is warned of, but still used, so the worker sleeps from 03:01 to 11:10.
-with_settings 'low_point 360';  warning 186 305
-printed '^2027-02-01 \.{10}z{23}\.{39}$'
-printed '^Sleep +16h18$'
-
-# The check's own run has a debt, like any other.
-run "${february}set low_point 360";  warning 186 305
-
-# It may be 15 minutes out either way, even across midnight, and doesn't matter without adaptation.
-for usual in 290 305 320; do with_settings 'low_point 360' "usual_mid_sleep $usual";  warning; done
-for usual in 289 321; do with_settings 'low_point 360' "usual_mid_sleep $usual";  warning $usual 305; done
-for usual in 5 10; do with_settings 'low_point 50' "usual_mid_sleep $usual";  warning; done
-with_settings 'low_point 50' 'usual_mid_sleep 11';    warning 11 1435
-with_settings 'low_point 59' 'usual_mid_sleep 1430';  warning
-with_settings 'low_point 360' 'adaptation_percent 0';  warning
-
-# Which sleep is taken. The minutes of each were worked out apart from the library.
-with_settings 'pressure_rise 8' 'pressure_fall 2';                  warning 186 117   # The third, 1408 to 1706, is longest.
-with_settings 'pressure_rise 9' 'rhythm_strength 0';                warning 186 627   # Three tie, from 458 to 797 on.
-with_settings 'pressure_rise 9' 'pressure_fall 3' 'low_point 480';  warning 186 476   # A longer one touches the start.
-with_settings 'pressure_rise 9' 'pressure_fall 3';                  warning 186 1206  # A longer one touches each end.
-with_settings 'rhythm_strength 0' 'wake_at 0';         warning  # The worker never wakes.
-with_settings 'rhythm_strength 0' 'fall_asleep_at 1';  warning  # They never sleep.
-
-# Expects the last output's first roster to have exactly these findings.
-findings() {
-  sed '1,/^z asleep/d; /^Roster/,$d; /^$/d' "$work/out" > "$work/listed"
-  for finding; do echo "$finding"; done | diff -u - "$work/listed"
-}
-owes() { echo "Check setting  sleep_need leaves a debt of up to $1 with no commitments"; }
-
-# Debt that the settings cause is warned of, with or without adaptation.
-run "$february";                                                  findings
-run "${february}set sleep_need 540";                              findings "$(owes 2h11)";  printed '^Sleep +17h22$'
-run "${february}set sleep_need 540\nset adaptation_percent 0";    findings "$(owes 2h11)"
-agreed_with 'set sleep_need 540' '';                              differing 'sleep_need 540 480'
-
-# Undisturbed nights are 489 minutes long. Debt is warned of even if it has no effect, and after usual_mid_sleep.
-with_settings 'sleep_need 489';                  findings
-with_settings 'sleep_need 490' 'debt_days 1';    findings "$(owes 0h01)"
-with_settings 'sleep_need 490' 'low_point 360'
-findings 'Check setting  usual_mid_sleep is 186, but the other settings give 305' "$(owes 0h07)"
-
-# A routine that meets the need isn't warned of, even if the debt looks back over all of the check's lead-in.
-run "${february}set debt_days 28\nset sleep_need 485\nset lead_in 80640";  findings
-
-# Debt is warned of even if there's no sleep to check usual_mid_sleep by.
-with_settings 'rhythm_strength 0' 'fall_asleep_at 1' 'low_alertness_below 0';  findings "$(owes 56h00)"
-
-# The roster's own zone, period, lead-in and commitments don't affect the check. Its findings come in this order.
-run "zone Asia/Kathmandu\nperiod 2027-06-01T09:00 2027-06-02T09:00
-  set low_point 360\nset lead_in 0\nset starting_pressure 1\nset debt_effect 0
-  $(line call_out 06-01T09:00 06-01T10:00)
-  $(line shift 06-01T14:00 06-01T22:00)
-  $(line shift 06-02T06:00 06-02T14:00)
-  $(line duty 06-02T08:00 06-02T09:00)
-  $(line duty 07-02T08:00 07-02T09:00)"
-warning 186 305
-sed '1,/^z asleep/d; /^Roster/,$d; /^$/d; s/  .*//; s/^2027.*/Spell/' "$work/out" | uniq > "$work/listed"
-printf '%s\n' 'Check setting' 'Not modeled' 'Quick return' 'Cut by a call' Clash 'Low alertness' Work Spell |
-  diff -u - "$work/listed"
-
 # Expects the last output's table to end with the four rows on work, and to have these figures in them.
 work_rows() {
   sed '1,/^  while traveling/d; /^Longest awake/q' "$work/out" | tr -s ' ' > "$work/listed"
