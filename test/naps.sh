@@ -32,6 +32,19 @@ differing 'nap_length 90 0'
 napping "$night\nset nap_length 240"
 printed '^Longest continuous rest +20h35\+$'
 
+# A short nap counts in the figures, even if it doesn't fill a letter of the chart.
+no_nap='^2027-02-01 z{21}\.{40}\+{2}t{3}W{6}$'
+napping "$night\nset nap_length 0";   printed "$no_nap"
+napping "$night\nset nap_length 1";   printed "$no_nap";  spells '2027-02-01 22:00 8h00 8h10 16h19 0h00 0.09 10h10'
+napping "$night\nset nap_length 30";  printed "$no_nap";  spells '2027-02-01 22:00 8h00 8h39 16h48 0h00 0.14 10h10'
+napping "$night\nset nap_length 40";  printed '^2027-02-01 z{21}\.{39}z\+{2}t{3}W{6}$'
+
+# A longer nap can give worse figures.
+four_nights=$(for day in 1 2 3 4; do echo "shift 2027-02-0${day}T22:00 2027-02-0$((day + 1))T06:00 40 45 45 60"; done)
+napping "$four_nights\nset nap_length 150" 02-08T00:00;  printed '^  at work +1h49$'
+napping "$four_nights\nset nap_length 180" 02-08T00:00;  printed '^  at work +0h00$'
+napping "$four_nights\nset nap_length 240" 02-08T00:00;  printed '^  at work +8h57$'
+
 # Expects the lines in $1 to give this much sleep, and to print the same without naps.
 as_without_naps() {
   napping "$1\nset nap_length 0"

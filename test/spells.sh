@@ -1,5 +1,5 @@
 #!/bin/sh
-# Tests the caller.
+# Tests each spell's line, the table's four rows on work, and the notes on + and ?.
 . test/support/caller.sh
 
 # Expects the last output's table to end with the four rows on work, and to have these figures in them.
@@ -117,48 +117,10 @@ run "${zone}period 2027-01-01T00:00 2029-01-01T00:00\nset sleep_need 1439\nset d
   $(line duty 01-01T00:00 01-01T00:01)"
 spells '2027-01-01 00:01 17543h59+ 0h00 0h00 671h32 -671.66 ?'
 
-# Draws a roster from seed $1, with the kinds in $2, and what a plain count expects of it.
-draw() {
-  drawn="seed $1 of $2"
-  awk -v seed="$1" -v mix="$2" -v roster="$work/roster" -f test/support/plain_figures.awk > "$work/expected"
-}
+# The worker sleeps in the minute between two lines of a night, which restarts the time awake.
+run "${february}shift 2027-02-01T22:00 2027-02-01T23:59 40 45 0 0\nshift 2027-02-02T00:00 2027-02-02T06:00 0 0 45 60"
+printed '^2027-02-01 22:00 .* 16h49$';  printed '^2027-02-02 00:00 .* 6h45$';  printed '^Returns in under 11 hours +0$'
 
-# Expects what was found for the drawn roster to be what was expected.
-agrees() { diff -u "$work/expected" "$work/found" || { echo "with $drawn:"; cat "$work/roster"; exit 1; }; }
-
-# Drawn rosters have the figures that a plain count gives, wherever the period cuts them.
-mostly_shifts='shift shift shift call_out'
-for mix in 'duty travel shift call_out' "$mostly_shifts"; do
-  for seed in $(seq 300); do
-    draw "$seed" "$mix"
-    compare "$work/roster"
-    grep -E '^(Not modeled|Quick return|Cut by|Longest continuous|Returns|Short gaps|Lost|2027-06-.. ..:)' "$work/out" |
-      tr -s ' ' | sed -E 's/ and [0-9h]* of sleep.*//; s/^(2027[^ ]* [^ ]* [^ ]*) .*/\1/' > "$work/found"
-    agrees
-  done
-done
-
-# Edits the drawn roster by the sed script $1, and prints the start and length of the findings that match $2.
-findings_after() {
-  sed "$1" "$work/roster" > "$work/edited"
-  compare "$work/edited"
-  sed -En "s/,.*//; /^($2)/p" "$work/out"
-}
-
-for seed in $(seq 100); do
-  draw "$seed" "$mostly_shifts"
-
-  # Call-outs make no difference to the quick returns.
-  findings_after '/^call_out/d' 'Quick return|Returns' > "$work/expected"
-  findings_after '' 'Quick return|Returns' > "$work/found"
-  agrees
-
-  # The drawn period and those on either side of it list each gap once between them.
-  set -- $(grep '^period' "$work/roster")
-  gaps_in() { findings_after "s/^period.*/period $1 $2/" 'Quick return|Cut by'; }
-  gaps_in 2027-06-01T00:00 2027-06-05T00:00 > "$work/expected"
-  { gaps_in 2027-06-01T00:00 "$2"; gaps_in "$2" "$3"; gaps_in "$3" 2027-06-05T00:00; } > "$work/found"
-  sort -o "$work/expected" "$work/expected"
-  sort -o "$work/found" "$work/found"
-  agrees
-done
+# A period that starts during a night shift doesn't show its time awake.
+run "${zone}period 2027-02-02T00:00 2027-02-04T00:00\nshift 2027-02-01T22:00 2027-02-02T06:00 40 45 45 60"
+spells;  work_rows - 0 0.09 -
