@@ -1,16 +1,36 @@
 #!/bin/sh
-# Tests what the examples print.
+# Tests what the examples print. After a change that's meant to alter that, run `test/examples.sh --renew` to write
+# the two saved outputs again, and read their diff.
 . test/support/caller.sh
+
+option=${1:-}
+
+# Expects the last output to be what's saved in the file $1.
+as_saved_in() {
+  if [ "$option" = --renew ]; then cp "$work/out" "$1"; fi
+  diff -u "$1" "$work/out"
+}
+
+# Compares the two example rosters, under their own names, with the line in $1 added to each.
+examples_with() {
+  mkdir -p "$work/examples"
+  for file in examples/agreed.roster examples/disputed.roster; do { cat "$file"; echo "$1"; } > "$work/$file"; done
+  (cd "$work"; compare examples/agreed.roster examples/disputed.roster)
+}
 
 compile examples/one_night.c -o "$work/one_night"
 "$work/one_night" > "$work/rests"
 printf '240 minutes of rest, 179 asleep\n310 minutes of rest, 289 asleep\n' | diff -u - "$work/rests"
 
 compare examples/agreed.roster examples/disputed.roster
-diff -u examples/comparison.txt "$work/out"
+as_saved_in examples/comparison.txt
 
-# With debt_effect 0, the examples still have every line that they had before there was any debt, in order.
-mkdir "$work/examples"
-for file in examples/*.roster; do { cat "$file"; echo 'set debt_effect 0'; } > "$work/$file"; done
-(cd "$work"; compare examples/agreed.roster examples/disputed.roster)
-if diff test/without_debt.txt "$work/out" | grep '^<'; then exit 1; fi
+examples_with 'set debt_effect 0'
+as_saved_in test/debt_effect_0.txt
+
+# With debt_effect 0, everything but the debt itself is as it is for a worker who can have none. Renewing doesn't
+# excuse that.
+without_debt() { awk '/^Most debt/ { next } /^2027-..-.. ..:/ { $6 = "" } { print }' "$work/out"; }
+without_debt > "$work/with_no_effect"
+examples_with 'set sleep_need 0'
+without_debt | diff -u "$work/with_no_effect" -
