@@ -5,6 +5,15 @@
 # Runs the lines in $1 with naps of 90 minutes, from 1 February until $2 or for two days.
 napping() { run "zone Europe/London\nperiod 2027-02-01T00:00 2027-${2:-02-03T00:00}\nset nap_length 90\n$1"; }
 
+# Expects the lines in $1 to give this much sleep, and to print the same without naps.
+as_without_naps() {
+  napping "$1\nset nap_length 0"
+  mv "$work/out" "$work/without"
+  napping "$1"
+  diff -u "$work/without" "$work/out"
+  printed "^Sleep +$2$"
+}
+
 times='2027-02-01T22:00 2027-02-02T06:00 40 45 45 60'
 night="shift $times"
 after_a_nap='2027-02-01 22:00 8h00 9h39 17h48 0h00 0.23 10h10'
@@ -44,15 +53,6 @@ four_nights=$(for day in 1 2 3 4; do echo "shift 2027-02-0${day}T22:00 2027-02-0
 napping "$four_nights\nset nap_length 150" 02-08T00:00;  printed '^  at work +1h49$'
 napping "$four_nights\nset nap_length 180" 02-08T00:00;  printed '^  at work +0h00$'
 napping "$four_nights\nset nap_length 240" 02-08T00:00;  printed '^  at work +8h57$'
-
-# Expects the lines in $1 to give this much sleep, and to print the same without naps.
-as_without_naps() {
-  napping "$1\nset nap_length 0"
-  mv "$work/out" "$work/without"
-  napping "$1"
-  diff -u "$work/without" "$work/out"
-  printed "^Sleep +$2$"
-}
 
 # Only a shift brings a nap, and it makes no difference to a worker who's asleep already.
 as_without_naps "call_out $times" 12h17
