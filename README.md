@@ -7,7 +7,7 @@ It's for comparing rosters. It says nothing about a real person, and draws no le
 
 ## Try it
     stet release shiftsleep.stet --lib c -o out
-    cc -O2 -iquote out hosts/c/compare.c hosts/c/roster_file.c out/*.c out/libshiftsleep.a -pthread -o out/compare
+    cc -O2 -iquote out hosts/c/*.c out/*.c out/libshiftsleep.a -pthread -o out/compare
     out/compare examples/agreed.roster examples/disputed.roster
 
 That prints [examples/comparison.txt](examples/comparison.txt), which has days like these. A letter is

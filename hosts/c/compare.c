@@ -1,17 +1,16 @@
 // Draws the modeled days of each roster file that it's given, and sets their totals side by side.
-#include <float.h>
 #include <inttypes.h>
 #include <stdio.h>
 #include <stdlib.h>
-#include <string.h>
+#include "chart.h"
+#include "gaps.h"
+#include "label.h"
 #include "roster_file.h"
 
 // With this limit, a slip in a year gets a message and doesn't fill the machine's memory. It's room
 // for about 80 years.
 static const size_t memory_limit = (size_t)2 << 30;
 
-// Which figures matter is for this tool to say, and not the library.
-enum { SHORT_GAP = 11 * 60, LONGEST_SPLIT_SHIFT = 13 * 60 };
 enum {
   SLEEP, WORK, TRAVEL, DUTIES, LONGEST_REST, QUICK_RETURNS, GAPS_AROUND_CALLS, LOST, LOW, LOW_AT_WORK, LOW_IN_TRAVEL,
   FIGURES
@@ -42,61 +41,11 @@ static const char *const work_figure_names[WORK_FIGURES] = {
   [LONGEST_AWAKE] = "Longest awake by home",
 };
 
-typedef struct { char text[32]; } Label;
 typedef struct {
   int64_t of[FIGURES];
   Label of_work[WORK_FIGURES];  // These are text, since they may be unknown or missing.
   bool is_longest_rest_cut, is_spell_cut, has_unknown;
 } Figures;
-
-static Label length(int64_t minutes) {
-  Label label;
-  snprintf(label.text, sizeof label.text, "%" PRId64 "h%02d", minutes / 60, (int)(minutes % 60));
-  return label;
-}
-
-static Label length_if_known(shiftsleep_IntOrNone minutes) {
-  return minutes.is_some ? length(minutes.value) : (Label){"?"};
-}
-
-static Label marked(Label label, const char *mark) {
-  strncat(label.text, mark, sizeof label.text - strlen(label.text) - 1);
-  return label;
-}
-
-// Rounds down to hundredths. Multiplying by 100 rounds too, so that only says where to start looking.
-static Label rounded_down(double alertness) {
-  int hundredths = (int)(alertness * 100) + 1;
-  while (hundredths / 100.0 > alertness) hundredths--;
-
-  Label label;
-  snprintf(label.text, sizeof label.text, "%.2f", hundredths / 100.0);
-  return label;
-}
-
-// Uses enough digits to read back as the same number, so different ones never look alike.
-static Label exact(double number) {
-  if (number == 0) return (Label){"0"};  // That includes -0.
-
-  Label label;
-  for (int digits = DBL_DIG; digits <= DBL_DECIMAL_DIG; digits++) {
-    snprintf(label.text, sizeof label.text, "%.*g", digits, number);
-    if (strtod(label.text, NULL) == number) break;
-  }
-  return label;
-}
-
-static Label date_and_time(const Roster *roster, int64_t minute) {
-  static const char *const showings[] = {
-    [shiftsleep_Showing_only] = " ", [shiftsleep_Showing_first] = "a", [shiftsleep_Showing_second] = "b",
-  };
-
-  shiftsleep_WallTime wall = shiftsleep_TimeZone_to_wall_time(&roster->zone, minute);
-  Label label;
-  snprintf(label.text, sizeof label.text, "%04d-%02d-%02d %02d:%02d%s", (int)wall.year, (int)wall.month,
-           (int)wall.day, (int)wall.hour, (int)wall.minute, showings[wall.showing]);
-  return label;
-}
 
 // The report belongs to `heap`.
 static shiftsleep_Report simulate(const Roster *roster, shiftsleep_Heap *heap) {
@@ -112,132 +61,6 @@ static shiftsleep_Report simulate(const Roster *roster, shiftsleep_Heap *heap) {
     refuse(roster->path, 0, "the period has to end after it starts");
   }
   refuse(roster->path, roster->lines[result.failed.empty_commitment], "it has to end after it starts");
-}
-
-// The minutes from `start` up to but not including `end`.
-typedef struct { int64_t start, end; } Stretch;
-typedef struct { Stretch *data; size_t size; } Stretches;
-
-// Returns an empty list, with room for a stretch for each commitment.
-static Stretches new_stretches(const Roster *roster) {
-  Stretches stretches = {.data = calloc(roster->count + 1, sizeof(Stretch))};
-  if (!stretches.data) refuse(roster->path, 0, "out of memory");
-  return stretches;
-}
-
-static int by_start(const void *a, const void *b) {
-  const Stretch *first = a, *second = b;
-  return (first->start > second->start) - (first->start < second->start);
-}
-
-static bool is_shift(const shiftsleep_Commitment *c) { return c->kind == shiftsleep_Kind_shift; }
-static bool is_work(const shiftsleep_Commitment *c) { return is_shift(c) || c->kind == shiftsleep_Kind_call_out; }
-
-// Returns the chosen commitments in order, joined where they touch or overlap. Unlike the report, this
-// covers the time outside the period, and shows a shift that's under a call-out.
-static Stretches spells_of(const Roster *roster, bool is_chosen(const shiftsleep_Commitment *)) {
-  Stretches spells = new_stretches(roster);
-  size_t count = 0;
-  for (size_t i = 0; i < roster->count; i++) {
-    const shiftsleep_Commitment *c = &roster->commitments[i];
-    if (is_chosen(c)) spells.data[count++] = (Stretch){c->start, c->end};
-  }
-  qsort(spells.data, count, sizeof(Stretch), by_start);
-
-  for (size_t i = 0; i < count; i++) {
-    Stretch next = spells.data[i], *last = spells.size ? &spells.data[spells.size - 1] : NULL;
-    if (!last || last->end < next.start) spells.data[spells.size++] = next;
-    else if (last->end < next.end) last->end = next.end;
-  }
-  return spells;
-}
-
-static int by_minute(const void *key, const void *item) {
-  const int64_t *minute = key;
-  const Stretch *spell = item;
-  return (*minute >= spell->end) - (*minute < spell->start);
-}
-
-static bool covers(Stretches spells, int64_t minute) {
-  return bsearch(&minute, spells.data, spells.size, sizeof(Stretch), by_minute);
-}
-
-// A gap belongs to the period that has its last minute, so adjoining periods count it once.
-static bool is_short_gap_of(const Roster *roster, Stretch gap) {
-  return gap.end - gap.start < SHORT_GAP && roster->start < gap.end && gap.end <= roster->end;
-}
-
-typedef struct { Stretches quick_returns, around_calls; } Gaps;
-
-static Gaps find_gaps(const Roster *roster) {
-  Stretches shifts = spells_of(roster, is_shift), work = spells_of(roster, is_work);
-  Gaps gaps = {new_stretches(roster), new_stretches(roster)};
-
-  for (size_t i = 1; i < shifts.size; i++) {
-    Stretch before = shifts.data[i - 1], after = shifts.data[i], gap = {before.end, after.start};
-    bool is_split_shift = after.end - before.start <= LONGEST_SPLIT_SHIFT;
-    if (is_short_gap_of(roster, gap) && !is_split_shift) gaps.quick_returns.data[gaps.quick_returns.size++] = gap;
-  }
-
-  for (size_t i = 1; i < work.size; i++) {
-    Stretch gap = {work.data[i - 1].end, work.data[i].start};
-    bool is_between_shifts = covers(shifts, gap.start - 1) && covers(shifts, gap.end);
-    if (is_short_gap_of(roster, gap) && !is_between_shifts) gaps.around_calls.data[gaps.around_calls.size++] = gap;
-  }
-
-  free(shifts.data);
-  free(work.data);
-  return gaps;
-}
-
-static void free_gaps(Gaps *gaps) {
-  free(gaps->quick_returns.data);
-  free(gaps->around_calls.data);
-}
-
-enum { CELL = 20 };  // minutes
-
-// Returns the local date as a number, which is greater for a later one.
-static int64_t date_at(const Roster *roster, int64_t minute) {
-  shiftsleep_WallTime wall = shiftsleep_TimeZone_to_wall_time(&roster->zone, minute);
-  return wall.year * 10000 + wall.month * 100 + wall.day;
-}
-
-// Draws the day that has `start` in it, and returns where the next begins. Cells are in real time, so
-// the row is longer or shorter when the clocks change. Each shows its most pressing activity, so
-// that a short call isn't hidden.
-static int64_t print_day(const Roster *roster, const shiftsleep_Report *report, int64_t start) {
-  static const char letters[] = {
-    [shiftsleep_Activity_asleep] = 'z', [shiftsleep_Activity_free] = '.',
-    [shiftsleep_Activity_winding_down] = '-', [shiftsleep_Activity_getting_ready] = '+',
-    [shiftsleep_Activity_duty] = 'D', [shiftsleep_Activity_travel] = 't',
-    [shiftsleep_Activity_work] = 'W', [shiftsleep_Activity_call_out] = 'C',
-  };
-
-  shiftsleep_WallTime first = shiftsleep_TimeZone_to_wall_time(&roster->zone, start);
-  int64_t midnight = start - first.hour * 60 - first.minute, end = start;
-
-  // The day goes on if the clocks go back across midnight.
-  int64_t date = date_at(roster, start);
-  while (end < roster->end && date_at(roster, end) <= date) end++;
-
-  printf("%.10s ", date_and_time(roster, start).text);
-  for (int64_t cell = midnight; cell < end; cell += CELL) {
-    int activity = -1;
-    for (int64_t minute = cell < start ? start : cell; minute < cell + CELL && minute < end; minute++) {
-      shiftsleep_Activity now = report->samples.data[minute - roster->start].activity;
-      if (now > activity) activity = now;
-    }
-    putchar(activity < 0 ? ' ' : letters[activity]);
-  }
-  putchar('\n');
-  return end;
-}
-
-static void print_chart(const Roster *roster, const shiftsleep_Report *report) {
-  printf("%11s%s\n", "", "00       03       06       09       12       15       18       21");
-  for (int64_t day = roster->start; day < roster->end;) day = print_day(roster, report, day);
-  puts("z asleep  . free  + getting ready  - winding down  D duty  t travel  W work  C call-out\n");
 }
 
 enum { DAY = 24 * 60, MID_SLEEP_TOLERANCE = 15 };  // minutes
