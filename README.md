@@ -141,7 +141,7 @@ Start from [examples/one_night.c](examples/one_night.c). out/shiftsleep.h descri
 distorts a change: moving only `low_point` by two hours moves sleep by four, half of it during the lead-in. To find its value, run your
 settings in UTC for two days from midnight, with no commitments, `adaptation_percent` 0 and a 28-day
 lead-in. Take the middle of the longest sleep that touches neither end, in minutes after midnight.
-`undisturbed_mid_sleep` in [compare.c](hosts/c/compare.c) does that, and the caller warns if the setting
+`simulate_days_off` in [settings.c](hosts/c/settings.c) does that, and the caller warns if the setting
 is over 15 minutes from it. Any `debt` in those two days' samples is caused by the settings alone.
 
 In the report's `spells`, a figure that's unknown has `is_some` false. `shiftsleep_nap_before` gives the minutes
