@@ -5,6 +5,12 @@
 #include <stdlib.h>
 #include <string.h>
 
+Label whole_number(size_t number) {
+  Label label;
+  snprintf(label.text, sizeof label.text, "%zu", number);
+  return label;
+}
+
 Label length(int64_t minutes) {
   Label label;
   snprintf(label.text, sizeof label.text, "%" PRId64 "h%02d", minutes / 60, (int)(minutes % 60));

@@ -4,6 +4,8 @@
 
 typedef struct { char text[32]; } Label;
 
+Label whole_number(size_t number);
+
 // As in 8h05.
 Label length(int64_t minutes);
 
