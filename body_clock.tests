@@ -1,4 +1,4 @@
-const defaults = Settings {}
+import ./helpers { defaults }
 
 fn hours_ahead(hours: Int) -> Angle { offset_from_seconds(hours * 3600) }
 

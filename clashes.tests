@@ -1,21 +1,12 @@
-import ./calendar { TimeZone }
+import ./helpers { commuting, line, run, utc }
 import ./model { Settings }
-import ./roster { Kind }
-import ./shiftsleep { Report, Scenario, simulate }
+import ./shiftsleep { Report }
 
-const utc = TimeZone("UTC")
-
-// The four margins are in the order of a roster file's.
-fn line(kind: Kind, start: Minute, end: Minute, margins: [Int; 4]) -> Commitment {
-  [get_ready, travel_before, travel_after, wind_down] = margins
-  Commitment { kind, start, end, get_ready, travel_before, travel_after, wind_down }
-}
-
-const usual = [40, 45, 45, 60]
+const usual = commuting(45)
 const the_day = line(:shift, 8 * 60, 16 * 60, usual)
 
 fn report_of(commitments: [Commitment], start: Minute = 0, end: Minute = 2 * 1440) -> Report {
-  simulate(Scenario { start, end, commitments }, utc, Settings { lead_in: 0 })
+  run(start, end, commitments, Settings { lead_in: 0 }, utc)
 }
 
 test "work that runs on from a shift loses no journey" {

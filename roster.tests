@@ -1,43 +1,33 @@
-// Draws a plan of minutes 0 to 11, with a letter for each.
-fn drawn(commitments: [Commitment]) -> Text {
-  var text = ""
-  for activity in plan(commitments, 0, 12) { text.push_char(Char("z.wgdtWC"[Int(activity)])) }
-  text
-}
+import ./helpers { letters, line }
 
-const shift = Commitment {
-  kind: :shift,
-  start: 4,
-  end: 7,
-  get_ready: 1,
-  travel_before: 2,
-  travel_after: 1,
-  wind_down: 3,
-}
+// Draws a plan of minutes 0 to 11.
+fn twelve_minutes(commitments: [Commitment]) -> Text { letters(plan(commitments, 0, 12)) }
+
+const short_shift = line(:shift, 4, 7, [1, 2, 1, 3])
 
 test "a commitment's parts come in order" {
-  expect drawn([]) == "............"
-  expect drawn([shift]) == ".gttWWWtwww."
-  expect drawn([Commitment { ..shift, kind: :call_out }]) == ".gttCCCtwww."
-  expect drawn([Commitment { ..shift, kind: :duty }]) == ".gttdddtwww."
-  expect drawn([Commitment { kind: :travel, start: 2, end: 3 }]) == "..t........."
+  expect twelve_minutes([]) == "............"
+  expect twelve_minutes([short_shift]) == ".gttWWWtwww."
+  expect twelve_minutes([Commitment { ..short_shift, kind: :call_out }]) == ".gttCCCtwww."
+  expect twelve_minutes([Commitment { ..short_shift, kind: :duty }]) == ".gttdddtwww."
+  expect twelve_minutes([line(:travel, 2, 3)]) == "..t........."
 }
 
 test "the more pressing demand wins, in whatever order they're given" {
-  duty = Commitment { kind: :duty, start: 0, end: 10 }
-  call = Commitment { kind: :call_out, start: 6, end: 8 }
-  expect drawn([shift, duty, call]) == "ddttWWCCddw."
-  expect drawn([call, duty, shift]) == "ddttWWCCddw."
+  duty = line(:duty, 0, 10)
+  call = line(:call_out, 6, 8)
+  expect twelve_minutes([short_shift, duty, call]) == "ddttWWCCddw."
+  expect twelve_minutes([call, duty, short_shift]) == "ddttWWCCddw."
 }
 
 test "getting ready for the next shift cuts winding down short" {
-  next = Commitment { kind: :shift, start: 11, end: 20, get_ready: 2 }
-  expect drawn([shift, next]) == ".gttWWWtwggW"
+  next = line(:shift, 11, 20, [2, 0, 0, 0])
+  expect twelve_minutes([short_shift, next]) == ".gttWWWtwggW"
 }
 
 test "only the part of a commitment that's inside the plan counts" {
-  expect drawn([Commitment { ..shift, start: -50, end: 1 }]) == "Wtwww......."
-  expect drawn([Commitment { ..shift, start: 13, end: 50 }]) == "..........gt"
-  expect drawn([Commitment { ..shift, start: 500, end: 600 }]) == "............"
-  expect drawn([Commitment { ..shift, start: -600, end: -500 }]) == "............"
+  expect twelve_minutes([Commitment { ..short_shift, start: -50, end: 1 }]) == "Wtwww......."
+  expect twelve_minutes([Commitment { ..short_shift, start: 13, end: 50 }]) == "..........gt"
+  expect twelve_minutes([Commitment { ..short_shift, start: 500, end: 600 }]) == "............"
+  expect twelve_minutes([Commitment { ..short_shift, start: -600, end: -500 }]) == "............"
 }

@@ -1,32 +1,23 @@
+import ./helpers { clock_range, day, defaults, line, utc }
 import ./roster { Commitment, plan }
 
-const defaults = Settings {}
 const ignoring_debt = Settings { debt_effect: 0.0 }
-const day = 1440
 
 // Minute 0 is a midnight that follows four free weeks, in a place whose clocks never change.
 fn lived(commitments: [Commitment], days: Int, settings: Settings = defaults) -> List<Sample> {
-  samples = live(plan(commitments, -28 * day, days * day), -28 * day, TimeZone("UTC"), settings)
+  samples = live(plan(commitments, -28 * day, days * day), -28 * day, utc, settings)
   copy samples[28 * day..]
-}
-
-fn clock_time(minute: Int) -> Text {
-  "{(minute / 60 % 24).zero_pad(2)}:{(minute % 60).zero_pad(2)}"
 }
 
 // Lists the sleeps, as in "00:00-07:10 23:01-00:00".
 fn sleeps(samples: [Sample]) -> Text {
   var found = List<Text>(), at = 0
-  for run in samples.chunks_by(sample => sample.activity) {
-    if run[0].activity == :asleep { found.push("{clock_time(at)}-{clock_time(at + run.size)}") }
-    at += run.size
+  for stretch in samples.chunks_by(sample => sample.activity) {
+    if stretch[0].activity == :asleep { found.push(clock_range(at, at + stretch.size, utc)) }
+    at += stretch.size
   }
 
   found.join(" ")
-}
-
-fn call(start: Int, length: Int) -> Commitment {
-  Commitment { kind: :call_out, start, end: start + length }
 }
 
 test "with no commitments the worker sleeps an ordinary night, whatever starting_pressure is" {
@@ -45,37 +36,38 @@ test "pressure follows its two exponential curves" {
 }
 
 test "after a short call in the night the worker goes back to sleep" {
-  expect sleeps(lived([call(120, 30)], 1)) == "00:00-02:00 02:30-07:25 23:07-00:00"
+  expect sleeps(lived([line(:call_out, 120, 150)], 1)) == "00:00-02:00 02:30-07:25 23:07-00:00"
 }
 
 test "after a call near morning they aren't sleepy enough, and stay up" {
-  expect sleeps(lived([call(360, 10)], 1, ignoring_debt)) == "00:00-06:00 22:15-00:00"
+  expect sleeps(lived([line(:call_out, 360, 370)], 1, ignoring_debt)) == "00:00-06:00 22:15-00:00"
 }
 
 test "the lower threshold lasts exactly as long as it's set to" {
-  expect lived([call(120, 240)], 1)[360].activity == :asleep
-  expect lived([call(120, 241)], 1)[361].activity == :free
-  expect lived([call(120, 1)], 1, Settings { resume_within: 0 })[121].activity == :free
+  expect lived([line(:call_out, 120, 360)], 1)[360].activity == :asleep
+  expect lived([line(:call_out, 120, 361)], 1)[361].activity == :free
+  expect lived([line(:call_out, 120, 121)], 1, Settings { resume_within: 0 })[121].activity == :free
 }
 
 test "however long the lower threshold lasts, it needs a waking and ends with the next sleep" {
   lasting = Settings { resume_within: 100 * day }
-  commitments = each(List<Commitment>(), [call(120, 30)])
+  commitments = each(List<Commitment>(), [line(:call_out, 120, 150)])
   expect lived(commitments, 3, lasting) == lived(commitments, 3)
 }
 
 test "a call during the evening doesn't lower the threshold" {
-  expect sleeps(lived([call(20 * 60, 10)], 1)) == sleeps(lived([], 1))
+  expect sleeps(lived([line(:call_out, 20 * 60, 20 * 60 + 10)], 1)) == sleeps(lived([], 1))
 }
 
 test "nor does a call in the very minute that the worker wakes, rested" {
   night = Commitment { kind: :shift, start: 22 * 60, end: day + 9 * 60, wind_down: 60 }
-  commitments: List<Commitment> = each([night], [night, call(day + 14 * 60 + 23, 10)])
+  wakes = day + 14 * 60 + 23
+  commitments: List<Commitment> = each([night], [night, line(:call_out, wakes, wakes + 10)])
   expect sleeps(lived(commitments, 3, ignoring_debt)) == "00:00-07:10 10:00-14:23 00:39-08:27"
 }
 
 test "a call isn't foreseen" {
-  expect lived([call(120, 30)], 1)[..120] == lived([], 1)[..120]
+  expect lived([line(:call_out, 120, 150)], 1)[..120] == lived([], 1)[..120]
 }
 
 test "sleep after a night shift is short, since the body clock says that it's day" {
@@ -84,13 +76,13 @@ test "sleep after a night shift is short, since the body clock says that it's da
 }
 
 test "an exhausted worker stays awake through a commitment of any length" {
-  samples = lived([Commitment { kind: :duty, start: 0, end: 5 * day }], 6)
+  samples = lived([line(:duty, 0, 5 * day)], 6)
   expect samples[..5 * day].all(sample => sample.activity == :duty and sample.pressure < 1.0)
   expect samples[5 * day].activity == :asleep
 }
 
 test "grogginess lowers alertness on waking, and fades" {
-  samples = lived([call(180, 120)], 1)
+  samples = lived([line(:call_out, 180, 300)], 1)
   grogginess = samples.map(sample => 1.0 - sample.sleepiness - sample.alertness)
   expect grogginess[180].is_near(0.4, 0.001)
   expect grogginess[210].is_near(0.4 / 1.0.exp(), 0.001)
@@ -114,7 +106,7 @@ fn debts(samples: [Sample]) -> List<i32> { samples.map(sample => sample.debt) }
 test "ordinary nights leave no debt" { expect debts(lived([], 3)).max() == 0 }
 
 test "a lost night is owed until it drops out of the days that are counted" {
-  lost = Commitment { kind: :duty, start: 22 * 60, end: day + 8 * 60 }
+  lost = line(:duty, 22 * 60, day + 8 * 60)
   (debt_days, owed) = each((1, 480), (7, 7 * 480 - 6 * 489))
   found = debts(lived([lost], 12, Settings { debt_days }))
   expect found[lost.end] == owed
@@ -124,7 +116,7 @@ test "a lost night is owed until it drops out of the days that are counted" {
 
 test "a young run owes only for its whole days, and the debt stops growing after debt_days" {
   settings = Settings { sleep_need: 1439, debt_days: 28 }
-  found = debts(live(List.filled(30 * day, Activity.duty), 0, TimeZone("UTC"), settings))
+  found = debts(live(List.filled(30 * day, Activity.duty), 0, utc, settings))
   expect found[..day].max() == 0
   expect (found[day], found[2 * day - 1], found[2 * day]) == (1439, 1439, 2 * 1439)
   expect (found[28 * day - 1], found[28 * day], found[29 * day])
@@ -133,16 +125,16 @@ test "a young run owes only for its whole days, and the debt stops growing after
 
 test "each hour of debt adds debt_effect to sleepiness, and takes it off alertness" {
   // With no sleep in either run, nothing else can differ between them.
-  (planned, zone) = (List.filled(day + 1, Activity.duty), TimeZone("UTC"))
-  owing = live(planned, 0, zone, Settings { sleep_need: 450, debt_effect: 0.02 })[day]
-  plain = live(planned, 0, zone, ignoring_debt)[day]
+  planned = List.filled(day + 1, Activity.duty)
+  owing = live(planned, 0, utc, Settings { sleep_need: 450, debt_effect: 0.02 })[day]
+  plain = live(planned, 0, utc, ignoring_debt)[day]
   expect owing.debt == 450 and owing.pressure == plain.pressure
   expect (owing.sleepiness - plain.sleepiness).is_near(0.15, 1e-9)
   expect (plain.alertness - owing.alertness).is_near(0.15, 1e-9)
 }
 
 test "one full sleep doesn't undo a week of short nights" {
-  early = List.filled_by(7, n => call(n * day + 4 * 60, 19 * 60))
+  early = List.filled_by(7, n => line(:call_out, n * day + 4 * 60, n * day + 23 * 60))
   noon = 8 * day + 12 * 60
   expect lived(early, 9)[noon].debt == 9 * 60
   expect lived(early, 9)[noon..].count(sample => sample.activity == :asleep)

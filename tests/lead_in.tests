@@ -2,38 +2,17 @@
 
 import random
 import ../calendar { Minute, TimeZone, WallTime }
+import ../helpers { at, commuting, day, defaults, line, run, utc }
 import ../model { DayMinutes, DebtDays, Level, Percent, Settings }
 import ../roster { Activity, Commitment }
-import ../shiftsleep { Report, Scenario, simulate }
 
-const day = 1440
-const defaults = Settings {}
-const london = TimeZone("Europe/London")
-
-// Returns a minute of 2027 in London.
-fn at(month: Int, date: Int, hour: Int = 0) -> Minute {
-  london.to_minute(WallTime { year: 2027, month, day: date, hour, minute: 0 })
-}
-
-fn run(start: Minute, days: Int, roster: [Commitment], settings: Settings = defaults) -> Report {
-  simulate(Scenario { start, end: start + days * day, commitments: roster }, london, settings)
-}
-
-fn shift(start: Minute) -> Commitment {
-  Commitment {
-    kind: :shift,
-    start,
-    end: start + 8 * 60,
-    get_ready: 40,
-    travel_before: 45,
-    travel_after: 45,
-    wind_down: 60,
-  }
+fn eight_hours_from(start: Minute) -> Commitment {
+  line(:shift, start, start + 8 * 60, commuting(45))
 }
 
 // Returns a shift for each Monday to Friday, of which the first starts at `monday`.
 fn weekdays(monday: Minute, weeks: Int) -> List<Commitment> {
-  List.filled_by(weeks * 5, n => shift(monday + (n / 5 * 7 + n % 5) * day))
+  List.filled_by(weeks * 5, n => eight_hours_from(monday + (n / 5 * 7 + n % 5) * day))
 }
 
 fn is_about(found: Int, hours: Int, minutes: Int) -> Bool {
@@ -43,7 +22,8 @@ fn is_about(found: Int, hours: Int, minutes: Int) -> Bool {
 test "five nights are as tiring, whichever day the period starts on" {
   (weeks, lead_in) = each((5, 28 * day), (14, 100 * day))
   nights = weekdays(at(2, 8) - weeks * 7 * day, weeks)
-  report = run(each(at(2, 1), at(1, 30)), 7, nights, Settings { lead_in })
+  start = each(at(2, 1), at(1, 30))
+  report = run(start, start + 7 * day, nights, Settings { lead_in })
   expect is_about(report.low_alertness_minutes.work, 20, 6)
   expect report.spells.map(spell => (spell.lowest_alertness * 100.0).floor()).min() == 13.0
   expect report.spells.filter_map(spell => spell.awake_by_home).max() is some(longest)
@@ -58,29 +38,31 @@ test "one night is as tiring, whichever hour the period starts at" {
     defaults,
   )
 
-  report = run(at(2, 1, each(0..=22)), 2, [shift(at(2, 1, 22))], settings)
+  start = at(2, 1, each(0..=22))
+  report = run(start, start + 2 * day, [eight_hours_from(at(2, 1, 22))], settings)
   expect is_about(report.low_alertness_minutes.work, 5, 57)
 }
 
 test "after an hour's lead-in the worker is in the middle of an ordinary night" {
-  report = run(at(2, 1), 2, [], Settings { lead_in: 60 })
+  report = run(at(2, 1), at(2, 3), [], Settings { lead_in: 60 })
   first = report.timeline[0]
   expect first.activity == :asleep and is_about(first.end - at(2, 1), 7, 10)
   expect is_about(report.minutes.asleep, 16, 18)
 }
 
 test "the days before the lead-in fill in no unknown" {
-  spell = run(at(2, 1), 2, [shift(at(2, 1, 8))], Settings { lead_in: 60 }).spells[0]
+  settings = Settings { lead_in: 60 }
+  spell = run(at(2, 1), at(2, 3), [eight_hours_from(at(2, 1, 8))], settings).spells[0]
   expect spell.slept_in_24h is none and spell.slept_in_48h is none
   expect spell.debt == 0 and spell.awake_by_home == 10 * 60 + 10
 
   // This worker woke before the lead-in began.
-  later = run(at(2, 1, 12), 2, [shift(at(2, 1, 14))], Settings { lead_in: 60 }).spells[0]
+  later = run(at(2, 1, 12), at(2, 3, 12), [eight_hours_from(at(2, 1, 14))], settings).spells[0]
   expect later.awake_by_home is none
 }
 
 test "with no lead-in the worker starts awake, whatever the hour" {
-  report = run(at(2, 1), 2, [shift(at(2, 1, 8))], Settings { lead_in: 0 })
+  report = run(at(2, 1), at(2, 3), [eight_hours_from(at(2, 1, 8))], Settings { lead_in: 0 })
   expect report.samples[0].activity == :free and report.minutes.asleep == 12 * 60 + 51
   spell = report.spells[0]
   expect spell.slept_in_24h is none and spell.slept_in_48h is none and spell.awake_by_home is none
@@ -88,8 +70,8 @@ test "with no lead-in the worker starts awake, whatever the hour" {
 }
 
 test "a call in the lead-in's first minute wakes the worker, who then goes back to sleep" {
-  call = Commitment { kind: :call_out, start: at(2, 1, 2), end: at(2, 1, 2) + 30 }
-  first = run(call.end, 1, [call], Settings { lead_in: 30 }).samples[0]
+  call = line(:call_out, at(2, 1, 2), at(2, 1, 2, 30))
+  first = run(call.end, call.end + day, [call], Settings { lead_in: 30 }).samples[0]
   expect first.activity == :asleep and first.sleepiness < defaults.fall_asleep_at
 }
 
@@ -102,7 +84,7 @@ test "a routine that takes seven weeks to settle has done so before the lead-in"
     sleep_need: 0,
   }
 
-  lived = run(at(1, 1), 60, [], faint).samples.map(sample => sample.activity)
+  lived = run(at(1, 1), at(1, 1) + 60 * day, [], faint).samples.map(sample => sample.activity)
   expect lived[day..] == lived[..59 * day]
 }
 
@@ -110,13 +92,13 @@ test "a worker who has had no commitments brings no debt to work" {
   (start, settings) =
     each((at(2, 1), Settings { lead_in: 7 * day }), (at(2, 1, 23), Settings { debt_days: 28 }))
 
-  work = Commitment { kind: :shift, start, end: start + 8 * 60 }
-  expect run(start, 2, [work], settings).spells[0].debt == 0
+  work = line(:shift, start, start + 8 * 60)
+  expect run(start, start + 2 * day, [work], settings).spells[0].debt == 0
 }
 
 test "the two limits that remain have the examples that README.md gives" {
   (from_one, from_two) = (weekdays(at(1, 11, 1), 4), weekdays(at(1, 4, 2), 5))
-  call = Commitment { kind: :call_out, start: at(1, 11, 11), end: at(1, 11, 13) }
+  call = line(:call_out, at(1, 11, 11), at(1, 11, 13))
   (roster, days, low) = each(
     (from_two, 21, 0),
     (from_two, 28, 0),
@@ -127,8 +109,8 @@ test "the two limits that remain have the examples that README.md gives" {
     (weekdays(at(2, 1, 2) + 30, 1), 28, 0),
   )
 
-  expect run(at(2, 1), 7, roster, Settings { lead_in: days * day }).low_alertness_minutes.work
-    == low
+  report = run(at(2, 1), at(2, 8), roster, Settings { lead_in: days * day })
+  expect report.low_alertness_minutes.work == low
 }
 
 // The clocks don't change in these places in January or February.
@@ -153,8 +135,7 @@ fn steady_routine(given: Settings) -> List<Activity>? {
     sleep_need: 0,
   }
 
-  days_off = Scenario { start: 0, end: 60 * day, commitments: [] }
-  lived = simulate(days_off, TimeZone("UTC"), settings).samples
+  lived = run(0, 60 * day, [], settings, utc).samples
   if lived[58 * day..59 * day] != lived[59 * day..] { return none }
 
   lived[59 * day..].map(sample => sample.activity)
@@ -164,7 +145,7 @@ fn steady_routine(given: Settings) -> List<Activity>? {
 fn expect_routine(routine: [Activity], place: Place, from: DayMinutes, settings: Settings) {
   zone = TimeZone(place.zone)
   start = zone.to_minute(WallTime { year: 2027, month: 2, day: 1, hour: 0, minute: 0 }) + from
-  report = simulate(Scenario { start, end: start + 2 * day, commitments: [] }, zone, settings)
+  report = run(start, start + 2 * day, [], settings, zone)
   for n, sample in report.samples {
     expect sample.activity == routine[(from + n) % day] and sample.debt == 0
   }
@@ -232,8 +213,9 @@ test "any run of shifts gives the same week, so long as the lead-in reaches back
 ) {
   set_time_limit(120s)
   shifts = weekdays(at(1, 25) + begins, 2)
-  week = run(at(2, 1), 7, shifts, Settings { adaptation_percent })
-  longer = run(at(2, 1), 7, shifts, Settings { adaptation_percent, lead_in: 28 * day + spare })
+  week = run(at(2, 1), at(2, 8), shifts, Settings { adaptation_percent })
+  longer =
+    run(at(2, 1), at(2, 8), shifts, Settings { adaptation_percent, lead_in: 28 * day + spare })
   expect longer.timeline == week.timeline
   expect longer.low_alertness == week.low_alertness
 }
