@@ -32,36 +32,36 @@ test "sleep at the usual time leaves the body clock alone" {
   expect lags_when_sleeping(0, 3) == [0.0, 0.0, 0.0]
 }
 
-test "sleeping by day delays it at the allowed rate, and only part of the way" {
+test "sleeping by day delays the body clock at the allowed rate, and only part of the way" {
   expect lags_when_sleeping(480, 4) == [90.0, 180.0, 210.0, 225.0]
   expect lags_when_sleeping(480, 14).last() == 240.0
 }
 
-test "sleeping early advances it, more slowly" {
+test "sleeping early advances the body clock, more slowly" {
   expect lags_when_sleeping(-480, 4) == [-60.0, -120.0, -180.0, -225.0]
 }
 
-test "an expert can have it adapt fully or not at all" {
+test "an expert can have the body clock adapt fully or not at all" {
   expect lags_when_sleeping(480, 14, Settings { adaptation_percent: 100 }).last() == 480.0
   expect lags_when_sleeping(480, 2, Settings { adaptation_percent: 0 }) == [0.0, 0.0]
   expect lags_when_sleeping(480, 2, Settings { max_delay_per_day: 0 }) == [0.0, 0.0]
 }
 
-test "a nap pulls it less than a full sleep" {
+test "a nap pulls the body clock less than a full sleep" {
   var clock = BodyClock(0, defaults)
   clock.note_sleep(186 + 500 - 10, 186 + 500 + 10, defaults)
   clock.pass_day(0)
   expect clock.lag(0) == 10.0
 }
 
-test "when the wall clock jumps it's left behind, and then catches up" {
+test "when the wall clock jumps the body clock is left behind, and then catches up" {
   var clock = BodyClock(0, defaults)
   expect clock.lag(hours_ahead(1)) == 60.0
   clock.pass_day(hours_ahead(1))
   expect clock.lag(hours_ahead(1)) == 30.0  // The rest follows as sleep moves.
 }
 
-test "it goes the short way across the date line" {
+test "the body clock goes the short way across the date line" {
   settings = Settings { adaptation_percent: 0 }
   var clock = BodyClock(hours_ahead(11), settings)
   clock.pass_day(hours_ahead(13), settings)

@@ -68,7 +68,7 @@ test "every minute around a clock change has a wall time of its own" {
   for minute in start..start + 2880 { expect place.to_minute(place.to_wall_time(minute)) == minute }
 }
 
-// NOTES.md has a question about earlier changes, some of which cut a minute of the clocks in two.
+// Some earlier changes cut a minute of the clocks in two. NOTES.md has the rule for those.
 test "minutes read back at the edges of every zone's clock changes, from 1936 to 2040" {
   (from, to) = (Moment.from_seconds(-1_073_001_600), Moment.from_seconds(2_208_988_800))
   for name in tzdata.names() {

@@ -1,5 +1,7 @@
+import random
 import ./helpers { at, commuting, line, run, utc }
 import ./model { Settings }
+import ./random_rosters { crowded_roster }
 import ./shiftsleep { Report }
 
 const usual = commuting(45)
@@ -88,5 +90,46 @@ test "a duty is no part of a spell, so its journey is still lost" {
 test "a spell goes by all the work that's given, even outside the period" {
   overtime = line(:shift, 16 * 60, 18 * 60, usual)
   report = report_of([the_day, overtime], each(15 * 60, 16 * 60), each(16 * 60 + 1, 17 * 60))
+  expect report.clashes == [] and report.lost_to_clashes == 0
+}
+
+// The plain model could share a mistake in the rule for journeys, so the next two don't go by it.
+test "a spell that's given a journey there, or home, makes one in full or has a clash" (seed: u64) {
+  roster = crowded_roster(seed)
+  report = report_of(roster, end: 40)
+  is_homeward = each(false, true)
+  for spell in report.spells {
+    var has_journey = false, is_accounted_for = false
+    for index, c in roster {
+      journey = if is_homeward {
+        report.samples[c.end..c.end + c.travel_after]
+      } else {
+        report.samples[c.start - c.travel_before..c.start]
+      }
+
+      is_in_spell = c.kind is :shift | :call_out and spell.start <= c.start < spell.end
+      if not is_in_spell or journey.is_empty() { continue }
+
+      has_journey = true
+      is_made = journey.all(sample => sample.activity == :travel)
+      is_reported = report.clashes.any(clash => clash.commitment == index and clash.travel_lost > 0)
+      if is_made or is_reported { is_accounted_for = true }
+    }
+
+    expect is_accounted_for == has_journey
+  }
+}
+
+test "however a shift is split into lines, with its journeys on each, it has no clash" (seed: u64) {
+  var rng = random.new(seed), lines = List<Commitment>(), start = 10
+  (travel_before, travel_after) = (rng.below(2) * 7, 1 + rng.below(7))
+  for _ in 0..=rng.below(5) {
+    end = start + 1 + rng.below(9)
+    lines.push(Commitment { kind: :shift, start, end, travel_before, travel_after })
+    start = end - rng.below(end - start)
+  }
+
+  rng.shuffle(edit lines)
+  report = report_of(lines, end: 80)
   expect report.clashes == [] and report.lost_to_clashes == 0
 }

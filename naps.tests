@@ -1,6 +1,8 @@
 import ./calendar { Minute, WallTime }
 import ./helpers { at, clock_range, clock_ranges, commuting, letters, line, london, run, utc }
+import ./random_rosters { random_nights, random_roster, roster_days }
 import ./roster { Kind, plan }
+import ./shiftsleep { Report }
 
 const three_minutes = Settings { nap_length: 3 }
 const napping = Settings { nap_length: 90 }
@@ -63,7 +65,7 @@ test "a nap comes before getting ready and travel" {
   expect around_midnight([line(:shift, 0, 480, [1, 2, 0, 0])]) == "..zzzgttWW"
 }
 
-test "each shift is judged by itself" {
+test "each shift is judged by itself for a nap" {
   expect around_midnight([line(:shift, 0, 240), line(:shift, 240, 480)]) == "........WW"
   expect around_midnight([line(:shift, -1, 0), line(:shift, 0, 480)]) == ".....zzWWW"
   expect around_midnight([line(:shift, 0, 480), line(:shift, -2, 478)]) == "...zzzWWWW"
@@ -111,7 +113,7 @@ test "the latest night shift brings a nap" {
   expect sleeps_until(late.end, [Commitment { ..late, start: at(2, 2, 2) }]) == []
 }
 
-test "a worker who's already asleep sleeps on" {
+test "a worker who's already asleep sleeps on through the time for a nap" {
   late = [line(:shift, at(2, 2, 1, 30), at(2, 2, 9))]
   expect sleeps_until(at(2, 2, 9), late) == ["23:01-01:30"]
   expect run(at(2, 1, 0), at(2, 3, 0), late, napping) == run(at(2, 1, 0), at(2, 3, 0), late)
@@ -150,4 +152,29 @@ test "a worker who's wide awake lies down and doesn't sleep" {
 
 test "a long nap ends when the worker is rested" {
   expect sleeps_until(at(2, 2, 6), [the_night()], Settings { nap_length: 240 }) == ["16:35-19:04"]
+}
+
+// Runs a drawn roster's days in UTC, after a day's lead-in.
+fn report_of(roster: [Commitment], settings: Settings) -> Report {
+  run(0, roster_days * 1440, roster, Settings { ..settings, lead_in: 1440 }, utc)
+}
+
+fn is_night_shift_in_utc(c: Commitment) -> Bool {
+  hour = c.start.floor_mod(1440) / 60
+  c.kind == :shift and (hour >= 18 or hour < 2) and c.end - c.start >= 6 * 60
+}
+
+test "with no night shift, nap_length changes nothing" (seed: u64, settings: Settings) {
+  drawn = random_roster(seed, 0) + random_nights(seed, 0, 0)
+  roster = drawn.filter(c => not is_night_shift_in_utc(c))
+  expect report_of(roster, Settings { ..settings, nap_length: 240 })
+    == report_of(roster, Settings { ..settings, nap_length: 0 })
+}
+
+test "a call-out changes nothing before the phone rings" (seed: u64, nap_length: NapMinutes) {
+  roster = random_roster(seed, 0) + random_nights(seed, 0, 0)
+  call = Commitment { ..random_nights(seed +% 1, 0, 0)[2], kind: :call_out }
+  rings = call.start - call.travel_before - call.get_ready
+  expect report_of(roster + [call], Settings { nap_length }).samples[..rings]
+    == report_of(roster, Settings { nap_length }).samples[..rings]
 }

@@ -1,4 +1,6 @@
-import ./helpers { clock_range, day, defaults, line, utc }
+import random
+import ./helpers { clock_range, day, defaults, line, run, utc }
+import ./random_rosters { random_roster, roster_days }
 import ./roster { Commitment, plan }
 
 const ignoring_debt = Settings { debt_effect: 0.0 }
@@ -39,7 +41,7 @@ test "after a short call in the night the worker goes back to sleep" {
   expect sleeps(lived([line(:call_out, 120, 150)], 1)) == "00:00-02:00 02:30-07:25 23:07-00:00"
 }
 
-test "after a call near morning they aren't sleepy enough, and stay up" {
+test "after a call near morning the worker isn't sleepy enough, and stays up" {
   expect sleeps(lived([line(:call_out, 360, 370)], 1, ignoring_debt)) == "00:00-06:00 22:15-00:00"
 }
 
@@ -59,11 +61,28 @@ test "a call during the evening doesn't lower the threshold" {
   expect sleeps(lived([line(:call_out, 20 * 60, 20 * 60 + 10)], 1)) == sleeps(lived([], 1))
 }
 
-test "nor does a call in the very minute that the worker wakes, rested" {
+test "a call in the very minute that the worker wakes, rested, doesn't lower the threshold" {
   night = Commitment { kind: :shift, start: 22 * 60, end: day + 9 * 60, wind_down: 60 }
   wakes = day + 14 * 60 + 23
   commitments: List<Commitment> = each([night], [night, line(:call_out, wakes, wakes + 10)])
   expect sleeps(lived(commitments, 3, ignoring_debt)) == "00:00-07:10 10:00-14:23 00:39-08:27"
+}
+
+// The plain model could share a mistake in the rule for sleep, so this doesn't go by it.
+test "duties that only take waking minutes change no sleep" (seed: u64, resume_within: u16) {
+  settings = Settings { lead_in: 0, resume_within }
+  roster = random_roster(seed, 0)
+  idle = run(0, roster_days * day, roster, settings, utc)
+  var rng = random.new(seed), duties = List<Commitment>()
+  for span in idle.timeline.filter(span => span.activity == :free) {
+    inside = span.start + rng.below(span.end - span.start)
+    (start, end) = ([span.start, inside][rng.below(2)], [inside + 1, span.end][rng.below(2)])
+    duties.push(line(:duty, start, end))
+  }
+
+  busy = run(0, roster_days * day, roster + duties, settings, utc)
+  expect busy.timeline.filter(span => span.activity == :asleep)
+    == idle.timeline.filter(span => span.activity == :asleep)
 }
 
 test "a call isn't foreseen" {
@@ -139,4 +158,12 @@ test "one full sleep doesn't undo a week of short nights" {
   expect lived(early, 9)[noon].debt == 9 * 60
   expect lived(early, 9)[noon..].count(sample => sample.activity == :asleep)
     > lived(early, 9, ignoring_debt)[noon..].count(sample => sample.activity == :asleep)
+}
+
+test "with debt_effect 0, the debt changes nothing else" (seed: u64, given: Settings) {
+  settings = Settings { ..given, lead_in: day, debt_effect: 0.0 }
+  roster = random_roster(seed, 0)
+  owing = run(0, roster_days * day, roster, settings, utc)
+  clear = run(0, roster_days * day, roster, Settings { ..settings, sleep_need: 0 }, utc)
+  expect owing.samples.map(sample => Sample { ..sample, debt: 0 }) == clear.samples
 }

@@ -178,7 +178,7 @@ test "any steady routine that meets the need is kept from the first minute, with
   expect_routine(routine, place, from, Settings { ..drawn, sleep_need })
 }
 
-test "so is the usual one, however the body clock adapts" (
+test "the usual routine is kept from the first minute, however the body clock adapts" (
   place: Place,
   from: DayMinutes,
   lead_in: LeadIn,

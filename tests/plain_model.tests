@@ -3,16 +3,14 @@
 // by, and for the days off before that, its curves are written to round as the library's do.
 
 import math { tau }
-import random
 import ../calendar { TimeZone }
 import ../model { NapMinutes, Settings }
 import ../periods { Period, Totals }
-import ../roster { Activity, Commitment, Kind }
+import ../random_rosters { crowded_roster, random_nights, random_roster, roster_days }
+import ../roster { Activity, Commitment }
 import ../shiftsleep { Report, Scenario, simulate, whole_run }
 import ../spells { Spell }
 import ../worker { Sample }
-
-const days = 4
 
 // A change of the clocks, with its Unix time and the minutes by which they're ahead of UTC before
 // and after it. These are written out so that the plain model needn't ask the library for them.
@@ -27,45 +25,6 @@ table Change        | zone: Str             | time: Int     | before: F64 | afte
   across_date_line  | "Pacific/Apia"        | 1_325_239_200 | -600.0      | 840.0
   by_part_of_minute | "Africa/Monrovia"     | 63_593_100    | -44.5       | 0.0
   before_1970       | "America/Chicago"     | -84_384_000   | -360.0      | -300.0
-}
-
-fn random_roster(seed: u64, start: Int) -> List<Commitment> {
-  var rng = random.new(seed), roster = List<Commitment>()
-  for _ in 0..rng.below(12) {
-    begins = start - 300 + rng.below(days * 1440 + 600)
-    longest = [1, 30, 800][rng.below(3)]
-    margin = [1, 90][rng.below(2)]
-    roster.push(Commitment {
-      kind: Kind.all[rng.below(4)],
-      start: begins,
-      end: begins + 1 + rng.below(longest),
-      get_ready: rng.below(margin),
-      travel_before: rng.below(margin),
-      travel_after: rng.below(margin),
-      wind_down: rng.below(margin),
-    })
-  }
-
-  roster
-}
-
-// Returns a shift for each evening, often just either side of the limits for a night shift.
-fn random_nights(seed: u64, start: Int, ahead: Int) -> List<Commitment> {
-  var rng = random.new(seed), nights = List<Commitment>()
-  midnight = start - (start + ahead).floor_mod(1440)
-  for day in 0..=days {
-    begins = midnight + day * 1440 + 18 * 60 + [-1, 0, rng.below(480), 479, 480][rng.below(5)]
-    nights.push(Commitment {
-      kind: [Kind.shift, :shift, Kind.all[rng.below(4)]][rng.below(3)],
-      start: begins,
-      end: begins + [359, 360, 360 + rng.below(400)][rng.below(3)],
-      get_ready: rng.below(90),
-      travel_before: rng.below(90),
-      wind_down: rng.below(600),
-    })
-  }
-
-  nights
 }
 
 fn is_during(c: Commitment, minute: Int) -> Bool { c.start <= minute < c.end }
@@ -306,7 +265,7 @@ fn plain_spells(run: [Sample], scenario: Scenario, lead_in: Int) -> List<Spell> 
 }
 
 // The lead-in has to leave some of the days to report on.
-type LeadIn = Int where 0 <= it < days * 1440
+type LeadIn = Int where 0 <= it < roster_days * 1440
 
 fn expect_agreement(
   seed: u64,
@@ -323,7 +282,7 @@ fn expect_agreement(
     roster += random_nights(seed, start, zone.offset_at(start) / 60)
   }
 
-  scenario = Scenario { start, end: start + days * 1440, commitments: roster }
+  scenario = Scenario { start, end: start + roster_days * 1440, commitments: roster }
   report = simulate(scenario, zone, settings)
   expect_minutes(report.samples, scenario, change, settings)
   expect_debts(report.samples, settings)
@@ -356,22 +315,27 @@ test "any roster across a clock change agrees with the plain model" (
   expect_agreement(seed, change, lead_in, Settings {})
 }
 
-test "so do any settings" (seed: u64, change: Change, lead_in: LeadIn, settings: Settings) {
+test "any settings agree with the plain model" (
+  seed: u64,
+  change: Change,
+  lead_in: LeadIn,
+  settings: Settings,
+) {
   set_time_limit(120s)
   expect_agreement(seed, change, lead_in, settings)
 }
 
-test "every change of the clocks agrees with it, in the report or in the lead-in" {
+test "every change of the clocks agrees with the plain model, in the report or in the lead-in" {
   expect_agreement(1, each(Change.all), each(1000, 3000), Settings {})
 }
 
 // The run has to outlast `debt_days` for sleep to drop out of the debt.
-test "so does a debt that looks back over only some of the days" {
-  settings = Settings { debt_days: each(1..days), sleep_need: each(480, 700) }
+test "a debt that looks back over only some of the days agrees with the plain model" {
+  settings = Settings { debt_days: each(1..roster_days), sleep_need: each(480, 700) }
   expect_agreement(each(1, 2, 3), :london_spring, 3000, settings)
 }
 
-test "so do naps of any length, on rosters with many nights" (
+test "naps of any length agree with the plain model, on rosters with many nights" (
   seed: u64,
   change: Change,
   lead_in: LeadIn,
@@ -381,122 +345,13 @@ test "so do naps of any length, on rosters with many nights" (
   expect_agreement(seed, change, lead_in, Settings { nap_length }, has_nights: true)
 }
 
-test "so do naps across every change of the clocks" {
+test "naps agree with the plain model across every change of the clocks" {
   settings = Settings { nap_length: each(90, 240) }
   expect_agreement(1, each(Change.all), 3000, settings, has_nights: true)
 }
 
-// These are a few minutes long, so that they often touch, tie or miss by one.
-fn crowded_roster(seed: u64) -> List<Commitment> {
-  var rng = random.new(seed), roster = List<Commitment>()
-  for _ in 0..rng.below(8) {
-    start = 10 + rng.below(12)
-    roster.push(Commitment {
-      kind: [Kind.shift, :call_out, Kind.all[rng.below(4)]][rng.below(3)],
-      start,
-      end: start + 1 + rng.below(4),
-      travel_before: rng.below(2) * rng.below(8),
-      travel_after: rng.below(2) * rng.below(8),
-    })
-  }
-
-  roster
-}
-
-fn crowded_report(scenario: Scenario) -> Report {
-  simulate(scenario, TimeZone("UTC"), Settings { lead_in: 0 })
-}
-
-test "so do the clashes of crowded lines, wherever the period cuts them" (seed: u64) {
+test "crowded lines clash as in the plain model, wherever the period cuts them" (seed: u64) {
   (start, end) = each((0, 40), (0, 15), (15, 18), (18, 40))
   scenario = Scenario { start, end, commitments: crowded_roster(seed) }
-  expect_clashes(crowded_report(scenario), scenario)
-}
-
-// The plain model could share a mistake in the rule for journeys, so the next two don't go by it.
-test "a spell that's given a journey there, or home, makes one in full or has a clash" (seed: u64) {
-  roster = crowded_roster(seed)
-  report = crowded_report(Scenario { start: 0, end: 40, commitments: roster })
-  is_homeward = each(false, true)
-  for spell in report.spells {
-    var has_journey = false, is_accounted_for = false
-    for index, c in roster {
-      journey = if is_homeward {
-        report.samples[c.end..c.end + c.travel_after]
-      } else {
-        report.samples[c.start - c.travel_before..c.start]
-      }
-
-      is_in_spell = c.kind is :shift | :call_out and spell.start <= c.start < spell.end
-      if not is_in_spell or journey.is_empty() { continue }
-
-      has_journey = true
-      is_made = journey.all(sample => sample.activity == :travel)
-      is_reported = report.clashes.any(clash => clash.commitment == index and clash.travel_lost > 0)
-      if is_made or is_reported { is_accounted_for = true }
-    }
-
-    expect is_accounted_for == has_journey
-  }
-}
-
-test "however a shift is split into lines, with its journeys on each, it has no clash" (seed: u64) {
-  var rng = random.new(seed), lines = List<Commitment>(), start = 10
-  (travel_before, travel_after) = (rng.below(2) * 7, 1 + rng.below(7))
-  for _ in 0..=rng.below(5) {
-    end = start + 1 + rng.below(9)
-    lines.push(Commitment { kind: :shift, start, end, travel_before, travel_after })
-    start = end - rng.below(end - start)
-  }
-
-  rng.shuffle(edit lines)
-  report = crowded_report(Scenario { start: 0, end: 80, commitments: lines })
-  expect report.clashes == [] and report.lost_to_clashes == 0
-}
-
-// The plain model could share a mistake in the rule for sleep, so this doesn't go by it.
-test "duties that only take waking minutes change no sleep" (seed: u64, resume_within: u16) {
-  (zone, settings) = (TimeZone("UTC"), Settings { lead_in: 0, resume_within })
-  roster = random_roster(seed, 0)
-  scenario = Scenario { start: 0, end: days * 1440, commitments: roster }
-  idle = simulate(scenario, zone, settings)
-  var rng = random.new(seed), duties = List<Commitment>()
-  for span in idle.timeline.filter(span => span.activity == :free) {
-    inside = span.start + rng.below(span.end - span.start)
-    (start, end) = ([span.start, inside][rng.below(2)], [inside + 1, span.end][rng.below(2)])
-    duties.push(Commitment { kind: :duty, start, end })
-  }
-
-  busy = simulate(Scenario { ..scenario, commitments: roster + duties }, zone, settings)
-  expect busy.timeline.filter(span => span.activity == :asleep)
-    == idle.timeline.filter(span => span.activity == :asleep)
-}
-
-test "with debt_effect 0, the debt changes nothing else" (seed: u64, given: Settings) {
-  (zone, settings) = (TimeZone("UTC"), Settings { ..given, lead_in: 1440, debt_effect: 0.0 })
-  scenario = Scenario { start: 0, end: days * 1440, commitments: random_roster(seed, 0) }
-  owing = simulate(scenario, zone, settings)
-  clear = simulate(scenario, zone, Settings { ..settings, sleep_need: 0 })
-  expect owing.samples.map(sample => Sample { ..sample, debt: 0 }) == clear.samples
-}
-
-fn report_of(roster: [Commitment], settings: Settings) -> Report {
-  scenario = Scenario { start: 0, end: days * 1440, commitments: roster }
-  simulate(scenario, TimeZone("UTC"), Settings { ..settings, lead_in: 1440 })
-}
-
-test "with no night shift, nap_length changes nothing" (seed: u64, settings: Settings) {
-  // London keeps UTC until this change.
-  drawn = random_roster(seed, 0) + random_nights(seed, 0, 0)
-  roster = drawn.filter(c => not is_night_shift(c, :london_spring))
-  expect report_of(roster, Settings { ..settings, nap_length: 240 })
-    == report_of(roster, Settings { ..settings, nap_length: 0 })
-}
-
-test "a call-out changes nothing before the phone rings" (seed: u64, nap_length: NapMinutes) {
-  roster = random_roster(seed, 0) + random_nights(seed, 0, 0)
-  call = Commitment { ..random_nights(seed +% 1, 0, 0)[2], kind: :call_out }
-  rings = call.start - call.travel_before - call.get_ready
-  expect report_of(roster + [call], Settings { nap_length }).samples[..rings]
-    == report_of(roster, Settings { nap_length }).samples[..rings]
+  expect_clashes(simulate(scenario, TimeZone("UTC"), Settings { lead_in: 0 }), scenario)
 }
