@@ -90,13 +90,13 @@ fn stay(c: Commitment, spells: [WholeSpell]) -> (Minute, Minute) {
 fn lost(commitment: Commitment, from: Int, to: Int, samples: [Sample], start: Minute) -> Size {
   claim if result == 0 {
     every minute in max(from, start)..min(to, start + samples.size) {
-      samples[minute - start].activity == commitment.demand(minute)
+      samples[minute - start].activity == commitment.demand(minute).activity
     }
   }
 
   var count = 0
   for minute in max(from, start)..min(to, start + samples.size) {
-    if samples[minute - start].activity != commitment.demand(minute) { count += 1 }
+    if samples[minute - start].activity != commitment.demand(minute).activity { count += 1 }
   }
 
   count
@@ -119,7 +119,9 @@ fn lost_by(wanted: Activity, commitments: [Commitment], samples: [Sample], start
     for at in max(c.up_at() - start, 0)..min(c.free_at() - start, samples.size) {
       minute = start + at
       if arrives <= minute < c.start or c.end <= minute < leaves { continue }
-      if c.demand(minute) == wanted and samples[at].activity != wanted { is_lost[at] = true }
+      if c.demand(minute).activity == wanted and samples[at].activity != wanted {
+        is_lost[at] = true
+      }
     }
   }
 

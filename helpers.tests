@@ -3,7 +3,7 @@
 import ./calendar { Minute, Minutes, TimeZone, WallTime }
 import ./model { Settings }
 import ./periods { Period }
-import ./roster { Activity, Commitment, Kind }
+import ./roster { Commitment, Demand, Kind }
 import ./shiftsleep { Report, Scenario, simulate }
 
 pub const day = 1440
@@ -49,9 +49,9 @@ pub fn clock_ranges(found: [Period]) -> List<Text> {
   found.map(period => clock_range(period.start, period.end))
 }
 
-// Draws a plan, with a letter for each minute.
-pub fn letters(planned: [Activity]) -> Text {
+// Draws a plan, with a letter for each minute. The time for a nap is `n`.
+pub fn letters(planned: [Demand]) -> Text {
   var text = ""
-  for activity in planned { text.push_char(Char("z.wgdtWC"[Int(activity)])) }
+  for demand in planned { text.push_char(Char(".nwgdtWC"[Int(demand)])) }
   text
 }

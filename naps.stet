@@ -3,7 +3,7 @@
 
 import ./calendar { RunMinute, TimeZone }
 import ./model { NapMinutes, Settings }
-import ./roster { Activity, Commitment }
+import ./roster { Commitment, Demand }
 
 const earliest_start = 18 * 60
 const latest_start = 1 * 60 + 59
@@ -25,30 +25,31 @@ fn is_night_shift(c: Commitment, zone: TimeZone) -> Bool {
   time_of_day >= earliest_start or time_of_day <= latest_start
 }
 
-// Plans sleep for the free minutes of each nap. `planned` begins at `start`.
-pub fn add_to_plan(
-  edit planned: [Activity],
+// Marks the free minutes of each nap as `nap_time`. `planned` begins at `start`.
+pub fn set_time_aside(
+  edit planned: [Demand],
   start: RunMinute,
   commitments: [Commitment],
   zone: TimeZone,
   settings: Settings,
 ) {
   claim every at in 0..planned.size {
-    is_napping = (old planned)[at] == :free and is_nap_time(commitments, start + at, zone, settings)
-    planned[at] == if is_napping { :asleep } else { (old planned)[at] }
+    is_set_aside =
+      (old planned)[at] == :free and is_nap_time(commitments, start + at, zone, settings)
+    planned[at] == if is_set_aside { :nap_time } else { (old planned)[at] }
   }
 
   for done, c in commitments {
     // The plan has the naps for the commitments so far.
     invariant every at in 0..planned.size {
-      is_napping =
+      is_set_aside =
         (old planned)[at] == :free and is_nap_time(commitments[..done], start + at, zone, settings)
-      planned[at] == if is_napping { :asleep } else { (old planned)[at] }
+      planned[at] == if is_set_aside { :nap_time } else { (old planned)[at] }
     }
 
     up = c.up_at() - start
     for at in max(up - nap_before(c, zone, settings), 0)..min(up, planned.size) {
-      if planned[at] == :free { planned[at] = :asleep }
+      if planned[at] == :free { planned[at] = :nap_time }
     }
   }
 }

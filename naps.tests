@@ -22,7 +22,7 @@ fn sleeps_until(
 // Draws a plan of the eight minutes before a midnight and the two after, with a letter for each.
 fn around_midnight(commitments: [Commitment]) -> Text {
   var planned = plan(commitments, -8, 2)
-  add_to_plan(edit planned, -8, commitments, utc, three_minutes)
+  set_time_aside(edit planned, -8, commitments, utc, three_minutes)
   letters(planned)
 }
 
@@ -61,26 +61,26 @@ test "call-outs, duties and journeys bring no nap" {
 }
 
 test "a nap comes before getting ready and travel" {
-  expect around_midnight([line(:shift, 0, 480)]) == ".....zzzWW"
-  expect around_midnight([line(:shift, 0, 480, [1, 2, 0, 0])]) == "..zzzgttWW"
+  expect around_midnight([line(:shift, 0, 480)]) == ".....nnnWW"
+  expect around_midnight([line(:shift, 0, 480, [1, 2, 0, 0])]) == "..nnngttWW"
 }
 
 test "each shift is judged by itself for a nap" {
   expect around_midnight([line(:shift, 0, 240), line(:shift, 240, 480)]) == "........WW"
-  expect around_midnight([line(:shift, -1, 0), line(:shift, 0, 480)]) == ".....zzWWW"
-  expect around_midnight([line(:shift, 0, 480), line(:shift, -2, 478)]) == "...zzzWWWW"
+  expect around_midnight([line(:shift, -1, 0), line(:shift, 0, 480)]) == ".....nnWWW"
+  expect around_midnight([line(:shift, 0, 480), line(:shift, -2, 478)]) == "...nnnWWWW"
 }
 
 test "other commitments take their minutes from a nap, which doesn't move" {
   call = line(:call_out, -2, -1)
   duty = line(:duty, -5, -4, [0, 0, 0, 2])
-  expect around_midnight([line(:shift, 0, 480), call]) == ".....zCzWW"
-  expect around_midnight([duty, line(:shift, 0, 480)]) == "...dwwzzWW"
+  expect around_midnight([line(:shift, 0, 480), call]) == ".....nCnWW"
+  expect around_midnight([duty, line(:shift, 0, 480)]) == "...dwwnnWW"
 }
 
 test "only the part of a nap that's inside the plan counts" {
-  expect around_midnight([line(:shift, -7, 473)]) == "zWWWWWWWWW"
-  expect around_midnight([line(:shift, 4, 484)]) == ".........z"
+  expect around_midnight([line(:shift, -7, 473)]) == "nWWWWWWWWW"
+  expect around_midnight([line(:shift, 4, 484)]) == ".........n"
   expect around_midnight([line(:shift, 5, 485)]) == ".........."
   expect around_midnight([line(:shift, -1440, -960)]) == ".........."
 }

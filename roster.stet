@@ -18,6 +18,19 @@ pub fn Activity.is_rest(self) -> Bool { self is :asleep | :free }
 
 pub fn Activity.is_work(self) -> Bool { self is :work | :call_out }
 
+// What a plan asks of a minute, and its activity if the worker is awake. A plan can't ask for
+// sleep, since that's for the worker's sleepiness to decide. Here too, the later one wins.
+pub table Demand | activity: Activity {
+  free           | :free
+  nap_time       | :free
+  winding_down   | :winding_down
+  getting_ready  | :getting_ready
+  duty           | :duty
+  travel         | :travel
+  work           | :work
+  call_out       | :call_out
+}
+
 pub type Kind =
   | shift
   | call_out  // Work that interrupts time off, whether on site or just a phone call.
@@ -45,7 +58,7 @@ pub fn Commitment.up_at(self) -> Int { @start - @travel_before - @get_ready }
 pub fn Commitment.free_at(self) -> Int { @end + @travel_after + @wind_down }
 
 // Returns what this commitment asks of a minute, which is `free` if it asks nothing.
-pub fn Commitment.demand(self, minute: Int) -> Activity {
+pub fn Commitment.demand(self, minute: Int) -> Demand {
   if not @up_at() <= minute < @free_at() { return :free }
   if minute < @start - @travel_before { return :getting_ready }
   if minute >= @end + @travel_after { return :winding_down }
@@ -61,36 +74,39 @@ pub fn Commitment.demand(self, minute: Int) -> Activity {
 
 // Whether a shift or a call-out is under way in a minute.
 pub fn is_at_work(commitments: [Commitment], minute: Int) -> Bool {
-  commitments.any(c => c.demand(minute).is_work())
+  commitments.any(c => c.demand(minute).activity.is_work())
 }
 
 // Returns the most pressing demand on each minute from `start` up to but not including `end`.
-pub fn plan(commitments: [Commitment], start: RunMinute, end: RunMinute) -> List<Activity> {
+pub fn plan(commitments: [Commitment], start: RunMinute, end: RunMinute) -> List<Demand> {
   require start <= end
 
   claim result.size == end - start
-  claim every at in 0..result.size { is_most_pressing(result[at], commitments, start + at) }
+  claim every at in 0..result.size {
+    result[at] != :nap_time and is_most_pressing(result[at].activity, commitments, start + at)
+  }
 
-  var planned = List.filled(end - start, Activity.free)
+  var planned = List.filled(end - start, Demand.free)
   for done, commitment in commitments {
     // The plan is right for the commitments so far.
     invariant every at in 0..planned.size {
-      is_most_pressing(planned[at], commitments[..done], start + at)
+      planned[at] != :nap_time
+        and is_most_pressing(planned[at].activity, commitments[..done], start + at)
     }
 
-    add_to_plan(edit planned, start, commitment)
+    add_demands(edit planned, start, commitment)
   }
 
   planned
 }
 
 pub spec fn is_most_pressing(activity: Activity, commitments: [Commitment], minute: Int) -> Bool {
-  (activity == :free or any c in commitments { activity == c.demand(minute) })
+  (activity == :free or any c in commitments { activity == c.demand(minute).activity })
     and activity != :asleep
-    and every c in commitments { Int(activity) >= Int(c.demand(minute)) }
+    and every c in commitments { Int(activity) >= Int(c.demand(minute).activity) }
 }
 
-fn add_to_plan(edit planned: [Activity], start: RunMinute, commitment: Commitment) {
+fn add_demands(edit planned: [Demand], start: RunMinute, commitment: Commitment) {
   for at in max(commitment.up_at() - start, 0)..min(commitment.free_at() - start, planned.size) {
     demand = commitment.demand(start + at)
     if Int(demand) > Int(planned[at]) { planned[at] = demand }

@@ -254,7 +254,7 @@ pub fn whole_run(scenario: Scenario, zone: TimeZone, settings: Settings) -> List
 
   start = scenario.start - settings.lead_in
   var planned = roster.plan(scenario.commitments, start, scenario.end)
-  naps.add_to_plan(edit planned, start, scenario.commitments, zone, settings)
+  naps.set_time_aside(edit planned, start, scenario.commitments, zone, settings)
   worker.live(planned, start, zone, settings)
 }
 

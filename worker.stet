@@ -4,7 +4,7 @@ import ./body_clock { Angle, BodyClock, offset_from_seconds }
 import ./calendar { RunMinute, TimeZone }
 import ./model { Hours, Settings }
 import ./recent_sleep { SleepWindow }
-import ./roster { Activity }
+import ./roster { Activity, Demand }
 
 // One minute, with the model's readings as it begins.
 pub data Sample {
@@ -29,10 +29,10 @@ type Worker { state: State, pressure: F64, grogginess: F64, clock: BodyClock }
 // faint rhythm can take months.
 const days_to_settle = 365
 
-// Returns a sample for each minute of `planned`, which begins at `start`. A minute that's planned
-// as `asleep` is time for a nap, and is slept only if the worker is sleepy enough.
+// Returns a sample for each minute of `planned`, which begins at `start`. The time for a nap is
+// slept only if the worker is sleepy enough.
 pub fn live(
-  planned: [Activity],
+  planned: [Demand],
   start: RunMinute,
   zone: TimeZone,
   settings: Settings,
@@ -44,7 +44,7 @@ pub fn live(
   claim result.size == planned.size
   claim every at in 0..result.size { keeps_to(planned[at], result[at].activity) }
   claim every at in 0..result.size {
-    sleeps_when_sleepy(result, came_asleep, at, planned[at] == :asleep, settings)
+    sleeps_when_sleepy(result, came_asleep, at, planned[at] == :nap_time, settings)
   }
 
   claim every at in 0..result.size {
@@ -86,7 +86,7 @@ pub fn live(
     }
 
     invariant every at in 0..done {
-      sleeps_when_sleepy(samples, came_asleep, at, planned[at] == :asleep, settings)
+      sleeps_when_sleepy(samples, came_asleep, at, planned[at] == :nap_time, settings)
     }
 
     // So does the limit on the body clock.
@@ -106,8 +106,12 @@ pub fn live(
 }
 
 // Only a minute of rest can be slept, and nothing else about the plan changes.
-pub spec fn keeps_to(demand: Activity, activity: Activity) -> Bool {
-  if demand is :asleep | :free { activity is :asleep | :free } else { activity == demand }
+pub spec fn keeps_to(demand: Demand, activity: Activity) -> Bool {
+  if demand is :free | :nap_time {
+    activity is :asleep | :free
+  } else {
+    activity == demand.activity
+  }
 }
 
 // Whether the worker was asleep just before this position. `came_asleep` says so for the first.
@@ -236,7 +240,7 @@ fn Worker.take_time_off(edit self, from: RunMinute, to: RunMinute, settings: Set
 fn Worker.step(
   edit self,
   minute: RunMinute,
-  demand: Activity,
+  demand: Demand,
   wall: Angle,
   debt: i32,
   settings: Settings,
@@ -249,7 +253,7 @@ fn Worker.step(
   next = next_state(@state, minute, demand, sleepiness, settings)
   is_asleep = next is :asleep(_)
   sample = Sample {
-    activity: if is_asleep { :asleep } else if demand.is_rest() { :free } else { demand },
+    activity: if is_asleep { :asleep } else { demand.activity },
     debt,
     pressure: @pressure,
     sleepiness,
@@ -277,11 +281,11 @@ fn Worker.spend_minute(edit self, state: State, settings: Settings) {
 fn next_state(
   state: State,
   minute: RunMinute,
-  demand: Activity,
+  demand: Demand,
   sleepiness: F64,
   settings: Settings,
 ) -> State {
-  is_free = demand.is_rest()
+  is_free = demand is :free | :nap_time
   if state is :asleep(_) {
     needs_more = sleepiness > settings.wake_at
     if not needs_more { return :awake }
@@ -289,7 +293,7 @@ fn next_state(
   }
 
   can_resume = state is :woken(woken_at) and minute - woken_at <= settings.resume_within
-  tries_to_sleep = can_resume or demand == :asleep
+  tries_to_sleep = can_resume or demand == :nap_time
   is_sleepy =
     sleepiness >= settings.fall_asleep_at or (tries_to_sleep and sleepiness >= settings.resume_at)
   if is_free and is_sleepy { :asleep(minute) } else { state }

@@ -135,7 +135,7 @@ test "a lost night is owed until it drops out of the days that are counted" {
 
 test "a young run owes only for its whole days, and the debt stops growing after debt_days" {
   settings = Settings { sleep_need: 1439, debt_days: 28 }
-  found = debts(live(List.filled(30 * day, Activity.duty), 0, utc, settings))
+  found = debts(live(List.filled(30 * day, Demand.duty), 0, utc, settings))
   expect found[..day].max() == 0
   expect (found[day], found[2 * day - 1], found[2 * day]) == (1439, 1439, 2 * 1439)
   expect (found[28 * day - 1], found[28 * day], found[29 * day])
@@ -144,7 +144,7 @@ test "a young run owes only for its whole days, and the debt stops growing after
 
 test "each hour of debt adds debt_effect to sleepiness, and takes it off alertness" {
   // With no sleep in either run, nothing else can differ between them.
-  planned = List.filled(day + 1, Activity.duty)
+  planned = List.filled(day + 1, Demand.duty)
   owing = live(planned, 0, utc, Settings { sleep_need: 450, debt_effect: 0.02 })[day]
   plain = live(planned, 0, utc, ignoring_debt)[day]
   expect owing.debt == 450 and owing.pressure == plain.pressure
