@@ -105,97 +105,6 @@ pub fn live(
   samples
 }
 
-// Only a minute of rest can be slept, and nothing else about the plan changes.
-pub spec fn keeps_to(demand: Demand, activity: Activity) -> Bool {
-  if demand is :free | :nap_time {
-    activity is :asleep | :free
-  } else {
-    activity == demand.activity
-  }
-}
-
-// Whether the worker was asleep just before this position. `came_asleep` says so for the first.
-pub spec fn was_asleep(samples: [Sample], came_asleep: Bool, at: Int) -> Bool {
-  if at == 0 {
-    came_asleep
-  } else {
-    1 <= at <= samples.size and samples[at - 1].activity == :asleep
-  }
-}
-
-// Whether a commitment cut a sleep short at this position, before the worker was rested.
-pub spec fn is_woken_at(samples: [Sample], came_asleep: Bool, at: Int, settings: Settings) -> Bool {
-  0 <= at < samples.size
-    and was_asleep(samples, came_asleep, at)
-    and samples[at].activity is not :asleep | :free
-    and samples[at].sleepiness > settings.wake_at
-}
-
-pub spec fn is_awake_between(samples: [Sample], from: Int, to: Int) -> Bool {
-  0 <= from and to <= samples.size and every at in from..to { samples[at].activity != :asleep }
-}
-
-// Whether a commitment cut short the last sleep before `at`, and recently enough for the lower
-// threshold.
-pub spec fn may_resume(samples: [Sample], came_asleep: Bool, at: Int, settings: Settings) -> Bool {
-  any woken in at - settings.resume_within..at {
-    is_woken_at(samples, came_asleep, woken, settings) and is_awake_between(samples, woken, at)
-  }
-}
-
-// The rule for the start and the end of sleep, which settles every minute of rest one way or the
-// other. `samples` is a whole run.
-pub spec fn sleeps_when_sleepy(
-  samples: [Sample],
-  came_asleep: Bool,
-  at: Int,
-  is_nap_time: Bool,
-  settings: Settings,
-) -> Bool {
-  if not 0 <= at < samples.size { return false }
-
-  now = samples[at]
-  if now.activity is not :asleep | :free { return true }
-  if was_asleep(samples, came_asleep, at) {
-    return (now.activity == :asleep) == (now.sleepiness > settings.wake_at)
-  }
-
-  (now.activity == :asleep)
-    == (now.sleepiness >= settings.fall_asleep_at
-      or (now.sleepiness >= settings.resume_at
-        and (is_nap_time or may_resume(samples, came_asleep, at, settings))))
-}
-
-// How far the body clock is ahead of UTC, by the sample for `minute`. The sample's own lag jumps
-// when the wall clock does.
-pub spec fn body_offset(sample: Sample, minute: Int, zone: TimeZone) -> Int? {
-  if not -7_000_000_000 <= minute <= 7_000_000_000 { return none }
-
-  body_clock.offset_shown(sample.body_clock_lag, offset_from_seconds(zone.offset_at(minute)))
-}
-
-// Whether the body clock kept to its limits between two samples, of which `now` is for `minute`.
-pub spec fn drifts_gradually(
-  before: Sample,
-  now: Sample,
-  minute: Int,
-  zone: TimeZone,
-  settings: Settings,
-) -> Bool {
-  body_offset(before, minute - 1, zone) is some(from)
-    and body_offset(now, minute, zone) is some(to)
-    and body_clock.is_gradual(from, to, settings)
-}
-
-// Whether the worker is already asleep as a run begins at `start`.
-pub fn comes_asleep(start: RunMinute, zone: TimeZone, settings: Settings) -> Bool {
-  require -6_900_000_000 <= start
-
-  claim if settings.lead_in == 0 { not result }
-
-  Worker.arriving(start, zone, settings).state is :asleep(_)
-}
-
 // Returns the worker as a run begins at `start`, with their body clock on local time. They come to
 // a lead-in settled in the routine of their days off.
 fn Worker.arriving(start: RunMinute, zone: TimeZone, settings: Settings) -> Worker {
@@ -302,4 +211,95 @@ fn next_state(
 // Returns where a value is after a minute's exponential approach to `limit`.
 fn approach(value: F64, limit: F64, time_constant: Hours) -> F64 {
   limit + (value - limit) * (-1.0 / (60.0 * time_constant)).exp()
+}
+
+// Whether the worker is already asleep as a run begins at `start`.
+pub fn comes_asleep(start: RunMinute, zone: TimeZone, settings: Settings) -> Bool {
+  require -6_900_000_000 <= start
+
+  claim if settings.lead_in == 0 { not result }
+
+  Worker.arriving(start, zone, settings).state is :asleep(_)
+}
+
+// Only a minute of rest can be slept, and nothing else about the plan changes.
+pub spec fn keeps_to(demand: Demand, activity: Activity) -> Bool {
+  if demand is :free | :nap_time {
+    activity is :asleep | :free
+  } else {
+    activity == demand.activity
+  }
+}
+
+// Whether the worker was asleep just before this position. `came_asleep` says so for the first.
+pub spec fn was_asleep(samples: [Sample], came_asleep: Bool, at: Int) -> Bool {
+  if at == 0 {
+    came_asleep
+  } else {
+    1 <= at <= samples.size and samples[at - 1].activity == :asleep
+  }
+}
+
+// Whether a commitment cut a sleep short at this position, before the worker was rested.
+pub spec fn is_woken_at(samples: [Sample], came_asleep: Bool, at: Int, settings: Settings) -> Bool {
+  0 <= at < samples.size
+    and was_asleep(samples, came_asleep, at)
+    and samples[at].activity is not :asleep | :free
+    and samples[at].sleepiness > settings.wake_at
+}
+
+pub spec fn is_awake_between(samples: [Sample], from: Int, to: Int) -> Bool {
+  0 <= from and to <= samples.size and every at in from..to { samples[at].activity != :asleep }
+}
+
+// Whether a commitment cut short the last sleep before `at`, and recently enough for the lower
+// threshold.
+pub spec fn may_resume(samples: [Sample], came_asleep: Bool, at: Int, settings: Settings) -> Bool {
+  any woken in at - settings.resume_within..at {
+    is_woken_at(samples, came_asleep, woken, settings) and is_awake_between(samples, woken, at)
+  }
+}
+
+// The rule for the start and the end of sleep, which settles every minute of rest one way or the
+// other. `samples` is a whole run.
+pub spec fn sleeps_when_sleepy(
+  samples: [Sample],
+  came_asleep: Bool,
+  at: Int,
+  is_nap_time: Bool,
+  settings: Settings,
+) -> Bool {
+  if not 0 <= at < samples.size { return false }
+
+  now = samples[at]
+  if now.activity is not :asleep | :free { return true }
+  if was_asleep(samples, came_asleep, at) {
+    return (now.activity == :asleep) == (now.sleepiness > settings.wake_at)
+  }
+
+  (now.activity == :asleep)
+    == (now.sleepiness >= settings.fall_asleep_at
+      or (now.sleepiness >= settings.resume_at
+        and (is_nap_time or may_resume(samples, came_asleep, at, settings))))
+}
+
+// How far the body clock is ahead of UTC, by the sample for `minute`. The sample's own lag jumps
+// when the wall clock does.
+pub spec fn body_offset(sample: Sample, minute: Int, zone: TimeZone) -> Int? {
+  if not -7_000_000_000 <= minute <= 7_000_000_000 { return none }
+
+  body_clock.offset_shown(sample.body_clock_lag, offset_from_seconds(zone.offset_at(minute)))
+}
+
+// Whether the body clock kept to its limits between two samples, of which `now` is for `minute`.
+pub spec fn drifts_gradually(
+  before: Sample,
+  now: Sample,
+  minute: Int,
+  zone: TimeZone,
+  settings: Settings,
+) -> Bool {
+  body_offset(before, minute - 1, zone) is some(from)
+    and body_offset(now, minute, zone) is some(to)
+    and body_clock.is_gradual(from, to, settings)
 }
