@@ -11,8 +11,11 @@ const minutes_in_calendar = 5_258_439_360  // From the first Minute to the last.
 // range is the years 1 to 9998, so that the local date has four digits in every zone.
 pub type Minute = Int where -1_035_593_280 <= it <= 4_222_846_080
 
+// A round number beyond both the last Minute and the start of the longest lead-in to the first.
+pub const run_minute_limit = 7_000_000_000
+
 // A minute of the calendar, or of a lead-in that begins before it.
-pub type RunMinute = Int where -7_000_000_000 <= it <= 7_000_000_000
+pub type RunMinute = Int where -run_minute_limit <= it <= run_minute_limit
 
 // A length of time, in minutes that really pass, whatever the clocks do.
 pub type Minutes = Int where 0 <= it <= minutes_in_calendar

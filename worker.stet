@@ -1,7 +1,7 @@
 // Lives through a plan a minute at a time, and decides which of its free minutes are slept.
 
 import ./body_clock { Angle, BodyClock, offset_from_seconds }
-import ./calendar { RunMinute, TimeZone }
+import ./calendar { RunMinute, TimeZone, run_minute_limit }
 import ./model { Hours, Settings }
 import ./recent_sleep { SleepWindow }
 import ./roster { Activity, Demand }
@@ -29,6 +29,10 @@ type Worker { state: State, pressure: F64, grogginess: F64, clock: BodyClock }
 // faint rhythm can take months.
 const days_to_settle = 365
 
+// Those days, and the part of a day after them, have to be RunMinutes too. Even the longest lead-in
+// starts late enough for that.
+const earliest_start = -run_minute_limit + (days_to_settle + 1) * 1440
+
 // Returns a sample for each minute of `planned`, which begins at `start`. The time for a nap is
 // slept only if the worker is sleepy enough.
 pub fn live(
@@ -37,7 +41,7 @@ pub fn live(
   zone: TimeZone,
   settings: Settings,
 ) -> List<Sample> {
-  require -6_900_000_000 <= start and start + planned.size <= 7_000_000_000
+  require earliest_start <= start and start + planned.size <= run_minute_limit
 
   spec came_asleep = comes_asleep(start, zone, settings)
 
@@ -108,7 +112,7 @@ pub fn live(
 // Returns the worker as a run begins at `start`, with their body clock on local time. They come to
 // a lead-in settled in the routine of their days off.
 fn Worker.arriving(start: RunMinute, zone: TimeZone, settings: Settings) -> Worker {
-  require -6_900_000_000 <= start
+  require earliest_start <= start
 
   claim result.state is not :woken(_)
   claim if result.state is :asleep(since) { settings.lead_in > 0 and since < start }
@@ -127,13 +131,21 @@ fn Worker.arriving(start: RunMinute, zone: TimeZone, settings: Settings) -> Work
     invariant if worker.state is :asleep(since) { midnight - days * 1440 <= since < midnight }
 
     day_before = worker
-    if worker.state is :asleep(since) { worker.state = :asleep(since - 1440) }
-    worker.take_time_off(midnight - 1440, midnight, settings)
+    worker.repeat_day_off(midnight, settings)
     if worker == day_before { break }
   }
 
   worker.take_time_off(midnight, start, settings)
   worker
+}
+
+// Takes the worker back from `midnight` to the one before, just as they are, and lives that day
+// off.
+fn Worker.repeat_day_off(edit self, midnight: RunMinute, settings: Settings) {
+  // A sleep that's under way goes back with them, so that it keeps its length. That decides how far
+  // it pulls the body clock, if it runs on into the lead-in.
+  if @state is :asleep(since) { @state = :asleep(since - 1440) }
+  @take_time_off(midnight - 1440, midnight, settings)
 }
 
 // Lives through free minutes that are only assumed. They bring no debt, and don't pull the body
@@ -215,7 +227,7 @@ fn approach(value: F64, limit: F64, time_constant: Hours) -> F64 {
 
 // Whether the worker is already asleep as a run begins at `start`.
 pub fn comes_asleep(start: RunMinute, zone: TimeZone, settings: Settings) -> Bool {
-  require -6_900_000_000 <= start
+  require earliest_start <= start
 
   claim if settings.lead_in == 0 { not result }
 
@@ -286,7 +298,7 @@ pub spec fn sleeps_when_sleepy(
 // How far the body clock is ahead of UTC, by the sample for `minute`. The sample's own lag jumps
 // when the wall clock does.
 pub spec fn body_offset(sample: Sample, minute: Int, zone: TimeZone) -> Int? {
-  if not -7_000_000_000 <= minute <= 7_000_000_000 { return none }
+  if not -run_minute_limit <= minute <= run_minute_limit { return none }
 
   body_clock.offset_shown(sample.body_clock_lag, offset_from_seconds(zone.offset_at(minute)))
 }
