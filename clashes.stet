@@ -1,7 +1,7 @@
 // Finds what a roster makes impossible, such as a school run during a shift.
 
 import ./calendar { Minute }
-import ./roster { Activity, Commitment }
+import ./roster { Commitment }
 import ./worker { Sample }
 
 // A commitment that lost some of its time to a more pressing activity.
@@ -11,41 +11,57 @@ pub data Clash {
   travel_lost: Int,   // Of the journeys there and back, unless its spell had no need of them.
 }
 
+pub data Losses {
+  // In the order of the commitments.
+  clashes: List<Clash>,
+  // A minute counts once for each activity that lost it, however many commitments asked for that.
+  total_minutes: Int,
+}
+
+// A set of activities, with a bit for each.
+type ActivityBits = u8
+
+// The minutes from `start` up to but not including `end`, which are none if that isn't later.
+data Stretch { start: Int, end: Int }
+
 // A spell of work, by all the commitments that are given. It has a journey there if a line that
 // begins it does, and one home if a line that ends it does.
 data WholeSpell { start: Minute, end: Minute, has_journey_there: Bool, has_journey_home: Bool }
 
-// Returns the clashes in `samples`, whose first minute is `start`, in the order of `commitments`.
-pub fn find(commitments: [Commitment], samples: [Sample], start: Minute) -> List<Clash> {
+// Returns what the commitments lost of `samples`, whose first minute is `start`.
+pub fn find(commitments: [Commitment], samples: [Sample], start: Minute) -> Losses {
   proved require every c in commitments { c.start < c.end }
 
   claim every index, c in commitments {
-    has_lost_travel(result, index) or loses_no_needed_journey(c, commitments, samples, start)
+    has_lost_travel(result.clashes, index)
+      or loses_no_needed_journey(c, commitments, samples, start)
   }
 
   spells = whole_spells(commitments)
   var clashes = List<Clash>()
+  var losers = List.filled(samples.size, ActivityBits(0))  // The activities that lost each minute.
   for index, c in commitments {
     invariant every done in 0..index {
       has_lost_travel(clashes, done)
         or loses_no_needed_journey(commitments[done], commitments, samples, start)
     }
 
-    (arrives, leaves) = stay(c, spells)
-    minutes_lost = lost(c, c.start, c.end, samples, start)
-    travel_lost = lost(c, c.start - c.travel_before, arrives, samples, start)
-      + lost(c, leaves, c.end + c.travel_after, samples, start)
+    itself = Stretch { start: c.start, end: c.end }
+    (there, home) = needed_journeys(c, spells)
+    minutes_lost = count_lost_minutes(c, itself, samples, start, edit losers)
+    travel_lost = count_lost_minutes(c, there, samples, start, edit losers)
+      + count_lost_minutes(c, home, samples, start, edit losers)
     if minutes_lost + travel_lost > 0 {
       clashes.push(Clash { commitment: index, minutes_lost, travel_lost })
     }
   }
 
-  clashes
+  Losses { clashes, total_minutes: losers.sum(activities => activities.count_ones()) }
 }
 
 // Returns the spells in order.
 fn whole_spells(commitments: [Commitment]) -> List<WholeSpell> {
-  claim every spell in result { is_borne_out(spell, commitments) }
+  claim every spell in result { has_its_work_and_journeys(spell, commitments) }
 
   var spells = List<WholeSpell>()
   for c in commitments.filter(c => c.is_work()).sorted_by(c => c.start) {
@@ -71,61 +87,54 @@ fn whole_spells(commitments: [Commitment]) -> List<WholeSpell> {
   spells
 }
 
-// Returns when the worker arrives for a commitment, and when they leave. Between the two they need
-// no journey for it. Work shares its spell's journeys, if that has them.
-fn stay(c: Commitment, spells: [WholeSpell]) -> (Minute, Minute) {
-  if not c.is_work() { return (c.start, c.end) }
+// Returns the parts of a commitment's journeys, there and home, that the worker needs. Work needs
+// no journey inside its own spell, if that has one the same way.
+fn needed_journeys(c: Commitment, spells: [WholeSpell]) -> (Stretch, Stretch) {
+  var there = Stretch { start: c.start - c.travel_before, end: c.start }
+  var home = Stretch { start: c.end, end: c.end + c.travel_after }
+  if c.is_work() {
+    spell = spell_around(c, spells)
+    if spell.has_journey_there { there.end = spell.start }
+    if spell.has_journey_home { home.start = spell.end }
+  }
 
-  at = spells.partition_point(spell => spell.end < c.end)
-  if at == spells.size or spells[at].start > c.start { panic("all work is in a spell") }
-
-  spell = spells[at]
-  (
-    if spell.has_journey_there { spell.start } else { c.start },
-    if spell.has_journey_home { spell.end } else { c.end },
-  )
+  (there, home)
 }
 
-// Counts the sampled minutes in `from..to` that didn't go to what the commitment asked for.
-fn lost(commitment: Commitment, from: Int, to: Int, samples: [Sample], start: Minute) -> Size {
+fn spell_around(work: Commitment, spells: [WholeSpell]) -> WholeSpell {
+  at = spells.partition_point(spell => spell.end < work.end)
+  if at == spells.size or spells[at].start > work.start { panic("all work is in a spell") }
+
+  spells[at]
+}
+
+// Counts the sampled minutes in a part of a commitment that didn't go to what it asked for, and
+// marks each in `losers`.
+fn count_lost_minutes(
+  c: Commitment,
+  part: Stretch,
+  samples: [Sample],
+  start: Minute,
+  edit losers: [ActivityBits],
+) -> Size {
+  require losers.size == samples.size
+
   claim if result == 0 {
-    every minute in max(from, start)..min(to, start + samples.size) {
-      samples[minute - start].activity == commitment.demand(minute).activity
+    every minute in max(part.start, start)..min(part.end, start + samples.size) {
+      samples[minute - start].activity == c.demand(minute).activity
     }
   }
 
   var count = 0
-  for minute in max(from, start)..min(to, start + samples.size) {
-    if samples[minute - start].activity != commitment.demand(minute).activity { count += 1 }
+  for minute in max(part.start, start)..min(part.end, start + samples.size) {
+    wanted = c.demand(minute).activity
+    if samples[minute - start].activity == wanted { continue }
+
+    count += 1
+    losers[minute - start] |= u8(1) << Int(wanted)
   }
 
   count
-}
-
-// Returns the minutes of duty, travel and work that went to something more pressing. Nothing
-// outranks a call-out.
-pub fn total_lost(commitments: [Commitment], samples: [Sample], start: Minute) -> Int {
-  lost_by(:duty, commitments, samples, start)
-    + lost_by(:travel, commitments, samples, start)
-    + lost_by(:work, commitments, samples, start)
-}
-
-// A minute counts once, however many commitments wanted it for this activity.
-fn lost_by(wanted: Activity, commitments: [Commitment], samples: [Sample], start: Minute) -> Size {
-  spells = whole_spells(commitments)
-  var is_lost = List.filled(samples.size, false)
-  for c in commitments {
-    (arrives, leaves) = stay(c, spells)
-    for at in max(c.up_at() - start, 0)..min(c.free_at() - start, samples.size) {
-      minute = start + at
-      if arrives <= minute < c.start or c.end <= minute < leaves { continue }
-      if c.demand(minute).activity == wanted and samples[at].activity != wanted {
-        is_lost[at] = true
-      }
-    }
-  }
-
-  is_lost.count(mark => mark)
 }
 
 pub spec fn has_lost_travel(clashes: [Clash], index: Int) -> Bool {
@@ -171,7 +180,8 @@ spec fn leaves_after(minute: Int, c: Commitment, commitments: [Commitment]) -> B
   }
 }
 
-spec fn is_borne_out(spell: WholeSpell, commitments: [Commitment]) -> Bool {
+// Whether all of a spell is work, and a line at that end of it has each journey that it's said to.
+spec fn has_its_work_and_journeys(spell: WholeSpell, commitments: [Commitment]) -> Bool {
   is_work_between(commitments, spell.start, spell.end)
     and (not spell.has_journey_there or any c in commitments {
       c.kind is :shift | :call_out and c.start == spell.start and c.travel_before > 0

@@ -222,6 +222,7 @@ export fn simulate(scenario: Scenario, zone: TimeZone, settings: Settings) -> Re
   was_at_work = roster.is_at_work(commitments, start - 1)
   work = spells.find(samples, settings.lead_in, start, was_at_work)
   samples.remove_range(0, settings.lead_in)
+  losses = clashes.find(commitments, samples, start)
   report = Report {
     timeline: periods.timeline(samples, start),
     rests: periods.marked_periods(samples, samples.map(s => s.activity.is_rest()), start),
@@ -231,10 +232,10 @@ export fn simulate(scenario: Scenario, zone: TimeZone, settings: Settings) -> Re
       samples.map(s => has_low_alertness(s, settings)),
       start,
     ),
-    clashes: clashes.find(commitments, samples, start),
+    clashes: losses.clashes,
     minutes: periods.totals(samples),
     low_alertness_minutes: periods.totals_where(samples, s => has_low_alertness(s, settings)),
-    lost_to_clashes: clashes.total_lost(commitments, samples, start),
+    lost_to_clashes: losses.total_minutes,
     spells: work,
     samples,
   }
