@@ -131,21 +131,17 @@ fn Worker.arriving(start: RunMinute, zone: TimeZone, settings: Settings) -> Work
     invariant if worker.state is :asleep(since) { midnight - days * 1440 <= since < midnight }
 
     day_before = worker
-    worker.repeat_day_off(midnight, settings)
+
+    // To live that day again, the worker goes back to its start just as they are. A sleep that's
+    // under way goes back with them, so that it keeps its length. That decides how far it pulls the
+    // body clock, if it runs on into the lead-in.
+    if worker.state is :asleep(since) { worker.state = :asleep(since - 1440) }
+    worker.take_time_off(midnight - 1440, midnight, settings)
     if worker == day_before { break }
   }
 
   worker.take_time_off(midnight, start, settings)
   worker
-}
-
-// Takes the worker back from `midnight` to the one before, just as they are, and lives that day
-// off.
-fn Worker.repeat_day_off(edit self, midnight: RunMinute, settings: Settings) {
-  // A sleep that's under way goes back with them, so that it keeps its length. That decides how far
-  // it pulls the body clock, if it runs on into the lead-in.
-  if @state is :asleep(since) { @state = :asleep(since - 1440) }
-  @take_time_off(midnight - 1440, midnight, settings)
 }
 
 // Lives through free minutes that are only assumed. They bring no debt, and don't pull the body
