@@ -1,6 +1,6 @@
 #!/bin/sh
 # Tests what the examples print. After a change that's meant to alter that, run `test/examples.sh --renew` to write
-# the two saved outputs again, and read their diff.
+# the two saved outputs again, and read their diff. The output that README.md shows has to be pasted in by hand.
 . test/support/caller.sh
 
 option=${1:-}
@@ -17,6 +17,16 @@ examples_with() {
   for file in examples/agreed.roster examples/disputed.roster; do { cat "$file"; echo "$1"; } > "$work/$file"; done
   (cd "$work"; compare examples/agreed.roster examples/disputed.roster)
 }
+
+# Prints the block of README.md that's fenced as language $1.
+readme_block() { sed -n "/^\`\`\`$1$/,/^\`\`\`$/p" README.md | sed '1d; $d'; }
+
+# README.md's first example runs as it's shown.
+mkdir -p "$work/readme/out"
+cp "$work/compare" "$work/readme/out"
+readme_block sh | (cd "$work/readme"; sh -eu) > "$work/out"
+printed '^Quick return '
+readme_block text | diff -u - "$work/out"
 
 compile examples/one_night.c -o "$work/one_night"
 "$work/one_night" > "$work/rests"

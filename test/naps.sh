@@ -54,6 +54,11 @@ napping "$four_nights\nset nap_length 150" 02-08T00:00;  printed '^  at work +1h
 napping "$four_nights\nset nap_length 180" 02-08T00:00;  printed '^  at work +0h00$'
 napping "$four_nights\nset nap_length 240" 02-08T00:00;  printed '^  at work +8h57$'
 
+# Of four long nights, only the first two have a nap. Without one, the time awake is over the 14h10 from getting up.
+napping "$(for day in 1 2 3 4; do echo "shift 2027-02-0${day}T19:00 2027-02-0$((day + 1))T07:00 40 45 45 60"; done)" 02-08T00:00
+printed '^2027-02-01 19:00 .* 14h10$';  printed '^2027-02-02 19:00 .* 14h10$'
+printed '^2027-02-03 19:00 .* 18h07$';  printed '^2027-02-04 19:00 .* 17h16$'
+
 # Only a shift brings a nap, and it makes no difference to a worker who's asleep already.
 as_without_naps "call_out $times" 12h17
 as_without_naps "duty $times" 12h17

@@ -39,6 +39,11 @@ printed '^Duties +1h15$'
 run "$duties\n$(line shift 10-30T06:00 10-30T14:00)"
 printed '^Lost to clashes +1h15$'
 
+# Two journeys at once don't clash.
+run "${february}shift 2027-02-01T08:00 2027-02-01T16:00 40 45 45 60\nduty 2027-02-01T17:00 2027-02-01T18:00 0 60 0 0"
+printed '^Travel +1h45$'
+printed '^Lost to clashes +0h00$'
+
 # Of rests that tie for longest, either may be the one that's cut. A shorter one doesn't matter.
 two_duties 02-01T03:00 02-01T04:00 02-02T00:00 02-02T04:00;  longest_rest 20h00+
 two_duties 02-01T03:00 02-01T04:00 02-02T00:00 02-02T04:01;  longest_rest 20h00

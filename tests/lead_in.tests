@@ -96,7 +96,7 @@ test "a worker who has had no commitments brings no debt to work" {
   expect run(start, start + 2 * day, [work], settings).spells[0].debt == 0
 }
 
-test "the two limits that remain have the examples that README.md gives" {
+test "the two things that can reverse a comparison have the examples that README.md gives" {
   (from_one, from_two) = (weekdays(at(1, 11, 1), 4), weekdays(at(1, 4, 2), 5))
   call = line(:call_out, at(1, 11, 11), at(1, 11, 13))
   (roster, days, low) = each(
