@@ -1,4 +1,4 @@
-test "callers get the defaults that README.md and NOTES.md give" {
+test "callers get the defaults that README.md gives" {
   s = default_settings()
   expect s == Settings {}
   expect s.lead_in == 28 * 24 * 60
