@@ -41,6 +41,7 @@ pub fn find(commitments: [Commitment], samples: [Sample], start: Minute) -> Loss
   var clashes = List<Clash>()
   var losers = List.filled(samples.size, ActivityBits(0))  // The activities that lost each minute.
   for index, c in commitments {
+    // Each commitment so far has made its needed journeys, or has a clash that says so.
     invariant every done in 0..index {
       has_lost_travel(clashes, done)
         or loses_no_needed_journey(commitments[done], commitments, samples, start)
